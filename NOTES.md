@@ -1,0 +1,18 @@
+# Notes
+
+## Open questions
+- **What does the rule on set-points mean?** SPEC.md says that "a stage's next set-point is never
+  colder than the last one its sensor has confirmed reaching". Word for word, that forbids all
+  cooling, since a sensor can't confirm 4 K until 4 K has been set. It's read here as rule 4 below.
+- **What follows a trip?** SPEC.md stops at the restart. Here a cryostat warms all the way to room
+  temperature, and then starts over from its first stage, vents included.
+- **Does warming release gas?** SPEC.md doesn't say. Here only a stage's vent fills the tank.
+
+## Rules that must always hold
+1. No two cryostats vent at the same time.
+2. A vent never starts if it would push the tank's pressure over its limit.
+3. When a compressor trips, each cryostat that it feeds gets its warm-up command, in the declared
+   order, before the compressor restarts.
+4. A cryostat isn't given its next set-point until its sensor has confirmed reaching the last one.
+5. Nobody waits forever: every cooldown that's started ends cold.
+6. The summary's times and waits are the ones in the log.
