@@ -1,0 +1,98 @@
+// The technician's description of the lab, and the checks that it passes before anything runs.
+import json { Json }
+import ./units { Bar, Kelvin, Minutes, room_temperature, show_bar, show_kelvin }
+
+pub type Name = Text where is_name(it), "must be one line of text that isn't blank"
+pub type PositiveKelvin = Kelvin where it > 0, "must be above 0"
+pub type PositiveBar = Bar where it > 0, "must be above 0"
+pub type Pressure = Bar where it >= 0, "can't be negative"
+pub type VentMinutes = Int where it >= 1, "must be at least 1"
+pub type Stages = List<Stage> where not it.is_empty(), "needs at least one stage"
+pub type Cryostats = List<Cryostat> where not it.is_empty(), "needs at least one cryostat"
+
+// The order of `cryostats` is the declared order.
+pub data Lab { tank: TankRating, compressors: List<Compressor>, cryostats: Cryostats }
+
+pub data TankRating {
+  limit_bar: PositiveBar,
+  start_bar: Pressure = 0,
+  recovery_bar_per_minute: PositiveBar,
+} where start_bar <= limit_bar, "start_bar is over limit_bar"
+
+pub data Compressor { name: Name, restart_minutes: Minutes }
+
+pub data Cryostat {
+  name: Name,
+  compressor: Name,
+  warm_kelvin_per_minute: PositiveKelvin = 1,
+  stages: Stages,
+}
+
+// A stage cools to its set-point, holds it, and then vents.
+pub data Stage {
+  name: Name,
+  kelvin: PositiveKelvin,
+  kelvin_per_minute: PositiveKelvin,
+  hold_minutes: Minutes = 0,
+  vent: Vent?,
+}
+
+// `rise_bar` is how far the gas would raise the tank's pressure if none were recovered meanwhile.
+pub data Vent { rise_bar: PositiveBar, minutes: VentMinutes }
+
+Lab is Json
+
+// Something that the technician has to mend, in the lab's file or on the command line.
+pub data Mistake { message: Text }
+
+pub fn read(source: [u8]) -> Lab {
+  lab = json.decode_strict<Lab>(source) catch e { fail Mistake { message: "{e}" } }
+  lab.check_names()
+  for cryostat in lab.cryostats { lab.check_cryostat(cryostat) }
+  lab
+}
+
+// The names of all the equipment: the compressors, and then the cryostats in their declared order.
+pub fn Lab.names(self) -> List<Text> {
+  @compressors.map(compressor => Text(compressor.name))
+    + @cryostats.map(cryostat => Text(cryostat.name))
+}
+
+fn is_name(text: Str) -> Bool {
+  not text.is_blank() and text.char_list().all(c => c >= ' ' and not c.is_unsafe_to_print())
+}
+
+// The log tells equipment apart only by name, so a cryostat can't share a compressor's either.
+fn Lab.check_names(self) {
+  var seen = Set<Text>()
+  for name in @names() {
+    if not seen.add(name) { fail Mistake { message: "the name {name} is used twice" } }
+  }
+}
+
+fn Lab.check_cryostat(self, cryostat: Cryostat) {
+  if not @compressors.any(compressor => compressor.name == cryostat.compressor) {
+    fail Mistake { message: "{cryostat.name}: there's no compressor named {cryostat.compressor}" }
+  }
+
+  var previous = room_temperature
+  for stage in cryostat.stages {
+    place = "{cryostat.name}, stage {stage.name}"
+    if stage.kelvin > previous {
+      fail Mistake {
+        message: "{place}: {show_kelvin(stage.kelvin)} is warmer than the "
+          + "{show_kelvin(previous)} that it starts from",
+      }
+    }
+
+    // Such a vent would wait forever, and so would every vent behind it.
+    if stage.vent is some(vent) and vent.rise_bar > @tank.limit_bar {
+      fail Mistake {
+        message: "{place}: a vent of {show_bar(vent.rise_bar)} can never fit under the tank's "
+          + "limit of {show_bar(@tank.limit_bar)}",
+      }
+    }
+
+    previous = stage.kelvin
+  }
+}

@@ -1,0 +1,53 @@
+const example: [u8] = embed "../examples/lab.json"
+
+// What's wrong with the example once `from` is replaced by `to`.
+fn mistake_after(from: Str, to: Str) -> Text {
+  _ = read(example.replace(from, to)) catch e { return e.message }
+  "nothing"
+}
+
+test "the example is read, with its defaults" {
+  lab = read(example)
+  expect lab.names() == ["north", "south", "alder", "birch", "cedar"]
+  expect lab.cryostats[0].warm_kelvin_per_minute == 1
+  expect lab.cryostats[0].stages[1]
+    == Stage { name: "base", kelvin: 4.2, kelvin_per_minute: 0.5, hold_minutes: 0, vent: none }
+}
+
+test "equipment needs names of its own" {
+  expect mistake_after("birch", "alder") == "the name alder is used twice"
+  expect mistake_after("birch", "south") == "the name south is used twice"
+  expect mistake_after("birch", each("", " ", `a\nb`, `a\tb`, `\u001b[2J`))
+    == `"cryostats[1].name": must be one line of text that isn't blank`
+}
+
+test "a cryostat needs a compressor that exists" {
+  expect mistake_after(`"compressor": "south"`, `"compressor": "west"`)
+    == "cedar: there's no compressor named west"
+}
+
+test "a stage may be as cold as the one before it, but not warmer" {
+  expect mistake_after("4.2", "77") == "nothing"
+  expect mistake_after("4.2", "77.001")
+    == "alder, stage base: 77.001 K is warmer than the 77 K that it starts from"
+  expect mistake_after("77", "300")
+    == "alder, stage precool: 300 K is warmer than the 295 K that it starts from"
+}
+
+test "a vent has to fit in the empty tank" {
+  expect mistake_after(`"rise_bar": 7`, `"rise_bar": 10`) == "nothing"
+  expect mistake_after(`"rise_bar": 7`, `"rise_bar": 10.001`)
+    == "birch, stage precool: a vent of 10.001 bar can never fit under the tank's limit of 10 bar"
+}
+
+test "a number that would stall or overfill the lab is refused" {
+  expect mistake_after("0.05 ", "0 ") == `"tank.recovery_bar_per_minute": must be above 0`
+  expect mistake_after("0.4", "0") == `"cryostats[1].stages[1].kelvin_per_minute": must be above 0`
+  expect mistake_after("45", "-1") == `"compressors[1].restart_minutes": can't be negative`
+  expect mistake_after("25", "0") == `"cryostats[1].stages[0].vent.minutes": must be at least 1`
+  expect mistake_after(`"start_bar": 2`, `"start_bar": 11`) == `"tank": start_bar is over limit_bar`
+}
+
+test "a misspelled field is refused, and not skipped" {
+  expect mistake_after("hold_minutes", "hold_mins").ends_with("Did you mean hold_minutes?")
+}
