@@ -58,6 +58,17 @@ pub fn Lab.names(self) -> List<Text> {
     + @cryostats.map(cryostat => Text(cryostat.name))
 }
 
+// The named cryostats in their declared order, or all of them if there are no names.
+pub fn Lab.select(self, names: [Text]) -> List<Cryostat> {
+  for name in names {
+    if not @cryostats.any(cryostat => cryostat.name == name) {
+      fail Mistake { message: "there's no cryostat named {name}" }
+    }
+  }
+
+  @cryostats.filter(cryostat => names.is_empty() or names.has(cryostat.name))
+}
+
 fn is_name(text: Str) -> Bool {
   not text.is_blank() and text.char_list().all(c => c >= ' ' and not c.is_unsafe_to_print())
 }

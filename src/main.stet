@@ -1,19 +1,30 @@
-// cooldown LAB
+// cooldown LAB [CRYOSTAT...]
 import cli
 import io
 import system
+import unicode
+import ./control
 import ./lab { Mistake }
+import ./plant { Plant, Simulator }
 
-// Checks the description of a lab, and lists its equipment.
+// Cools a lab's simulated cryostats at the same time, and logs each step.
 data Options {
-  lab_file: cli.File,  // the lab's description, in JSON
+  lab_file: cli.File,     // the lab's description, in JSON
+  cryostats: List<Text>,  // the cryostats to cool; all of them if none is named
 }
 
-Options is cli.Cli { lab_file as "LAB" }
+Options is cli.Cli { lab_file as "LAB", cryostats as "CRYOSTAT" }
 
 fn run(options: Options) {
   source = io.read(options.lab_file.path()) catch e { fail Mistake { message: "{e}" } }
-  for name in lab.read(source).names() { Console.print(name) }
+  described = lab.read(source)
+  started = described.select(options.cryostats)
+
+  width = described.names().map(name => unicode.display_width(name)).max()
+    else panic("a lab has a cryostat")
+  with Plant = Simulator.new(described) {
+    control.run(described, started, entry => Console.print(entry.line(width)))
+  }
 }
 
 fn main() -> u8 {

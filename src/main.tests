@@ -11,9 +11,15 @@ fn refusal(message: Str) -> CommandResult {
   CommandResult { exit_code: 2, stderr: "cooldown: {message}\n" }
 }
 
-test "the example's equipment is listed" with scenarios {
+test "only the named cryostats are cooled, or all if none is named" with scenarios {
   with_tool(() => {
-    expect run_command("lab.json").stdout == "north\nsouth\nalder\nbirch\ncedar\n"
+    expect run_command("lab.json").stdout.count("  cold\n") == 3
+
+    log = run_command("lab.json cedar alder cedar").stdout
+    expect log.starts_with("  0h00m  alder  cooldown begins\n")
+    expect log.count("  cold\n") == 2 and not log.contains("birch")
+
+    expect run_command("lab.json north") == refusal("there's no cryostat named north")
   })
 }
 

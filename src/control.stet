@@ -1,0 +1,18 @@
+// Runs the lab, with a task for each cooldown. The caller provides the Plant.
+import ./lab { Cryostat, Lab }
+import ./logbook { Entry, Inbox, Logbook }
+import ./plant { Plant }
+import ./sequence
+import ./turns { Roster, Turns }
+
+// Returns once every cryostat in `started` is cold. `on_entry` gets each step as it happens.
+pub fn run(lab: Lab, started: [Cryostat], on_entry: fn(Entry)) {
+  with Turns = Roster.new(), Logbook = Inbox.new(lab.names()) {
+    turns.run(
+      started.size,
+      index => sequence.run(started[index]),
+      () => for entry in Logbook.take_all() { on_entry(entry) },
+      () => Plant.advance(),
+    )
+  }
+}

@@ -1,0 +1,53 @@
+// What happened in a run, and how the log words it.
+import unicode
+import ./plant { Plant }
+import ./units { Kelvin, Minutes, show_kelvin, show_time }
+
+// `subject` is the name of a cryostat or a compressor.
+pub data Entry { minute: Minutes, subject: Text, event: Event }
+
+pub type Event =
+  | began
+  | cooling(stage: Text, set_point: Kelvin)
+  | confirmed(stage: Text, reading: Kelvin)
+  | holding(stage: Text, Minutes)
+  | cold
+
+pub shared port Logbook = Inbox { add, take_all }
+
+// Holds the entries of the current phase. `ranks` has each subject's place in the lab's file.
+pub type Inbox { ranks: Map<Text, Int>, entries: List<Entry> = [] }
+
+pub fn Inbox.new(subjects: [Text]) -> Inbox {
+  var ranks = Map<Text, Int>()
+  for rank, subject in subjects { ranks[subject] = rank }
+  Inbox { ranks }
+}
+
+pub fn note(subject: Str, take event: Event) {
+  Logbook.add(Entry { minute: Plant.now(), subject, event })
+}
+
+pub fn Entry.line(self, subject_width: Int) -> Text {
+  time = show_time(@minute).pad_start(7)
+  "{time}  {unicode.pad_end(@subject, subject_width)}  {@event.describe()}"
+}
+
+fn Event.describe(self) -> Text {
+  match self {
+    :began => "cooldown begins"
+    :cooling(stage, set_point) => "{stage}: set-point {show_kelvin(set_point)}"
+    :confirmed(stage, reading) => "{stage}: sensor confirms {show_kelvin(reading)}"
+    :holding(stage, minutes) => "{stage}: holding for {show_time(minutes)}"
+    :cold => "cold"
+  }
+}
+
+fn Inbox.add(edit self, take entry: Entry) { @entries.push(entry) }
+
+// Sorting by subject keeps the log the same, whichever order the tasks ran in.
+fn Inbox.take_all(edit self) -> List<Entry> {
+  var entries = replace(edit @entries, [])
+  entries.sort_by_int(entry => @ranks.get(entry.subject) else panic("the subject is the lab's"))
+  entries
+}
