@@ -16,3 +16,9 @@
 4. A cryostat isn't given its next set-point until its sensor has confirmed reaching the last one.
 5. Nobody waits forever: every cooldown that's started ends cold.
 6. The summary's times and waits are the ones in the log.
+
+## Other rules
+- Vents go in the order that they were asked for, and in the declared order within one minute. A
+  small vent never passes a large one that's waiting for room.
+- A vent's whole rise has to fit when it opens, with no credit for what's recovered while it's open.
+  Reaching the limit exactly is allowed.

@@ -4,13 +4,14 @@ import ./logbook { Entry, Inbox, Logbook }
 import ./plant { Plant }
 import ./sequence
 import ./turns { Roster, Turns }
+import ./venting { Line, VentLine }
 
 // Returns once every cryostat in `started` is cold. `on_entry` gets each step as it happens.
 pub fn run(lab: Lab, started: [Cryostat], on_entry: fn(Entry)) {
-  with Turns = Roster.new(), Logbook = Inbox.new(lab.names()) {
+  with Turns = Roster.new(), Logbook = Inbox.new(lab.ranks()), VentLine = Line.new(lab.ranks()) {
     turns.run(
       started.size,
-      index => sequence.run(started[index]),
+      index => sequence.run(started[index], lab.tank.limit_bar),
       () => for entry in Logbook.take_all() { on_entry(entry) },
       () => Plant.advance(),
     )

@@ -58,6 +58,13 @@ pub fn Lab.names(self) -> List<Text> {
     + @cryostats.map(cryostat => Text(cryostat.name))
 }
 
+// Each name's place in `names`.
+pub fn Lab.ranks(self) -> Map<Text, Int> {
+  var ranks = Map<Text, Int>()
+  for rank, name in @names() { ranks[name] = rank }
+  ranks
+}
+
 // The named cryostats in their declared order, or all of them if there are no names.
 pub fn Lab.select(self, names: [Text]) -> List<Cryostat> {
   for name in names {

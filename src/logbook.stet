@@ -1,7 +1,7 @@
 // What happened in a run, and how the log words it.
 import unicode
 import ./plant { Plant }
-import ./units { Kelvin, Minutes, show_kelvin, show_time }
+import ./units { Bar, Kelvin, Minutes, show_bar, show_kelvin, show_time }
 
 // `subject` is the name of a cryostat or a compressor.
 pub data Entry { minute: Minutes, subject: Text, event: Event }
@@ -11,18 +11,22 @@ pub type Event =
   | cooling(stage: Text, set_point: Kelvin)
   | confirmed(stage: Text, reading: Kelvin)
   | holding(stage: Text, Minutes)
+  | waiting(stage: Text, Obstacle)
+  | vent_opened(stage: Text, rise: Bar, pressure: Bar)
+  | vent_closed(stage: Text, pressure: Bar)
   | cold
+
+// Why a vent can't begin yet.
+pub type Obstacle =
+  | behind(cryostat: Text)  // That one is venting, or is first in line.
+  | tank_above(Bar)         // The gas would only fit at this pressure or less.
 
 pub shared port Logbook = Inbox { add, take_all }
 
 // Holds the entries of the current phase. `ranks` has each subject's place in the lab's file.
 pub type Inbox { ranks: Map<Text, Int>, entries: List<Entry> = [] }
 
-pub fn Inbox.new(subjects: [Text]) -> Inbox {
-  var ranks = Map<Text, Int>()
-  for rank, subject in subjects { ranks[subject] = rank }
-  Inbox { ranks }
-}
+pub fn Inbox.new(take ranks: Map<Text, Int>) -> Inbox { Inbox { ranks } }
 
 pub fn note(subject: Str, take event: Event) {
   Logbook.add(Entry { minute: Plant.now(), subject, event })
@@ -39,7 +43,19 @@ fn Event.describe(self) -> Text {
     :cooling(stage, set_point) => "{stage}: set-point {show_kelvin(set_point)}"
     :confirmed(stage, reading) => "{stage}: sensor confirms {show_kelvin(reading)}"
     :holding(stage, minutes) => "{stage}: holding for {show_time(minutes)}"
+    :waiting(stage, obstacle) => "{stage}: waiting for {obstacle.describe()}"
+    :vent_opened(stage, rise, pressure) =>
+      "{stage}: vent opens for {show_bar(rise)}, tank at {show_bar(pressure)}"
+    :vent_closed(stage, pressure) => "{stage}: vent closes, tank at {show_bar(pressure)}"
     :cold => "cold"
+  }
+}
+
+// Completes the words "waiting for".
+pub fn Obstacle.describe(self) -> Text {
+  match self {
+    :behind(cryostat) => "{cryostat} to finish its vent"
+    :tank_above(pressure) => "the tank to fall to {show_bar(pressure)}"
   }
 }
 

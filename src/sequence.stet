@@ -1,20 +1,22 @@
 // The task that takes one cryostat through its stages.
-import ./lab { Cryostat, Stage }
-import ./logbook { note }
+import ./lab { Cryostat, PositiveBar, Stage, Vent }
+import ./logbook { Obstacle, note }
 import ./plant { Plant }
 import ./turns
+import ./venting { VentLine }
 
-pub fn run(cryostat: Cryostat) {
+pub fn run(cryostat: Cryostat, tank_limit: PositiveBar) {
   turns.wait_for(:stages)
   note(cryostat.name, :began)
-  run_stages(cryostat)
+  run_stages(cryostat, tank_limit)
   note(cryostat.name, :cold)
 }
 
-fn run_stages(cryostat: Cryostat) {
+fn run_stages(cryostat: Cryostat, tank_limit: PositiveBar) {
   for stage in cryostat.stages {
     reach_set_point(cryostat, stage)
     hold(cryostat, stage)
+    if stage.vent is some(vent) { run_vent(cryostat, stage, vent, tank_limit) }
   }
 }
 
@@ -35,4 +37,26 @@ fn hold(cryostat: Cryostat, stage: Stage) {
   }
 
   for _ in 0..stage.hold_minutes { turns.wait_for(:stages) }
+}
+
+fn run_vent(cryostat: Cryostat, stage: Stage, vent: Vent, tank_limit: PositiveBar) {
+  VentLine.join(cryostat.name, Plant.now())
+  open_vent_when_clear(cryostat, stage, vent, tank_limit)
+  for _ in 0..vent.minutes { turns.wait_for(:stages) }
+
+  Plant.close_vent(cryostat.name)
+  note(cryostat.name, :vent_closed(stage.name, Plant.gauge().pressure))
+  VentLine.leave(cryostat.name)
+}
+
+fn open_vent_when_clear(cryostat: Cryostat, stage: Stage, vent: Vent, tank_limit: PositiveBar) {
+  var logged: Obstacle? = none
+  loop {
+    turns.wait_for(:vents)
+    obstacle = venting.try_open(cryostat.name, vent, tank_limit) else break
+    if logged != obstacle { note(cryostat.name, :waiting(stage.name, obstacle)) }
+    logged = obstacle
+  }
+
+  note(cryostat.name, :vent_opened(stage.name, vent.rise_bar, Plant.gauge().pressure))
 }

@@ -1,0 +1,29 @@
+import ./plant { Simulator }
+import ./samples { cryostat, lab_of, stage }
+
+const six_bar = Vent { rise_bar: 6, minutes: 2 }
+const pair = lab_of([cryostat("a", [stage("base", 4)]), cryostat("b", [stage("base", 4)])])
+
+with Plant = Simulator.new(pair), VentLine = Line.new(pair.ranks())
+
+test "a vent may fill the tank exactly to its limit, and no further" {
+  expect obstacle_to(six_bar, Gauge { pressure: 4, open_vents: [] }, 10) is none
+  expect obstacle_to(six_bar, Gauge { pressure: 4.001, open_vents: [] }, 10) == :tank_above(4)
+}
+
+test "the line goes by who asked first, and then by the declared order" {
+  VentLine.join("b", 5)
+  a_asked_at = each(5, 6)
+  VentLine.join("a", a_asked_at)
+  expect VentLine.first() == if a_asked_at == 5 { "a" } else { "b" }
+}
+
+test "an open vent holds back even the first in line" {
+  Plant.open_vent("b", Vent { rise_bar: 1, minutes: 1 })
+  VentLine.join("a", 0)
+  expect try_open("a", six_bar, 10) == :behind("b")
+
+  Plant.close_vent("b")
+  expect try_open("a", six_bar, 10) is none
+  expect Plant.gauge().open_vents == ["a"]
+}
