@@ -22,3 +22,8 @@
   small vent never passes a large one that's waiting for room.
 - A vent's whole rise has to fit when it opens, with no credit for what's recovered while it's open.
   Reaching the limit exactly is allowed.
+- A trip warms every cryostat on that compressor, including those that are cold or weren't started.
+  One that was cold gets a second cooldown, timed from the trip.
+- A trip comes before anything else in its minute. It closes its dependents' vents at once, and they
+  lose their places in the line for the tank.
+- A compressor restarts `restart_minutes` after its trip, without waiting for its dependents to warm.

@@ -1,17 +1,24 @@
-// Runs the lab, with a task for each cooldown. The caller provides the Plant.
+// Runs the lab, with a task for each compressor and for each cooldown. The caller provides the
+// Plant.
 import ./lab { Cryostat, Lab }
 import ./logbook { Entry, Inbox, Logbook }
 import ./plant { Plant }
 import ./sequence
+import ./supervisor
 import ./turns { Roster, Turns }
 import ./venting { Line, VentLine }
 
-// Returns once every cryostat in `started` is cold. `on_entry` gets each step as it happens.
+// Returns once every trip has been handled and every cryostat in `started` is cold. `on_entry` gets
+// each step as it happens.
 pub fn run(lab: Lab, started: [Cryostat], on_entry: fn(Entry)) {
   with Turns = Roster.new(), Logbook = Inbox.new(lab.ranks()), VentLine = Line.new(lab.ranks()) {
     turns.run(
-      started.size,
-      index => sequence.run(started[index], lab.tank.limit_bar),
+      lab.compressors.size + started.size,
+      index => if lab.compressors.get(index) is some(compressor) {
+        supervisor.run(compressor, lab.cryostats)
+      } else {
+        sequence.run(started[index - lab.compressors.size], lab.tank.limit_bar)
+      },
       () => for entry in Logbook.take_all() { on_entry(entry) },
       () => Plant.advance(),
     )

@@ -1,5 +1,5 @@
 import ./lab { Vent }
-import ./plant { Simulator }
+import ./plant { Simulator, Trip }
 import ./samples { cryostat, lab_of, stage }
 
 // Starts every cryostat, and returns the log.
@@ -68,4 +68,69 @@ test "vents take turns, and wait for room in the tank" with Plant = Simulator.ne
       0h07m  c  base: vent opens for 1 bar, tank at 9 bar
       0h08m  c  base: vent closes, tank at 9 bar
       """
+}
+
+fn north_trips(minutes: [Int]) -> List<Trip> {
+  minutes.map(minute => Trip { compressor: "north", minute })
+}
+
+// At minute 2, c is venting, a is waiting to, b is cold, and d is behind a on another compressor.
+const mid_vent = lab_of([
+  cryostat("c", [stage("base", 195, vent: Vent { rise_bar: 6, minutes: 3 })]),
+  cryostat("a", [stage("base", 195, vent: Vent { rise_bar: 1, minutes: 1 })]),
+  cryostat("d", [stage("base", 195, vent: Vent { rise_bar: 1, minutes: 1 })], "south"),
+  cryostat("b", [stage("base", 195)]),
+])
+
+test "a trip warms its dependents in their declared order before the restart"
+    with Plant = Simulator.new(mid_vent, north_trips([each(0..12)])) {
+  _ = always(() => is_tank_safe(mid_vent), () => simulate(() => log_of(mid_vent)))
+
+  expect Plant.restart.calls.map(call => call.args.compressor) == ["north"]
+  expect before Plant.restart(_) {
+    Plant.warm_up.calls.map(call => call.args.cryostat) == ["c", "a", "b"]
+  }
+
+  expect mid_vent.cryostats.all(cooled => Plant.temperature(cooled.name) == 195)
+}
+
+test "a trip closes an open vent, and frees the line for others"
+    with Plant = Simulator.new(mid_vent, north_trips([2])) {
+  lines = simulate(() => log_of(mid_vent)).lines().filter(line => line.starts_with("0h02m"))
+  expect lines.join("\n") == """
+    0h02m  north  tripped
+    0h02m  north  warm-up command sent to c
+    0h02m  north  warm-up command sent to a
+    0h02m  north  warm-up command sent to b
+    0h02m  c  base: vent closes, tank at 1 bar
+    0h02m  c  warm-up: waiting for room temperature after north tripped
+    0h02m  a  warm-up: waiting for room temperature after north tripped
+    0h02m  b  cooldown begins
+    0h02m  b  warm-up: waiting for room temperature after north tripped
+    0h02m  d  base: vent opens for 1 bar, tank at 1 bar
+    """
+}
+
+test "a cooldown starts over once it's warm and its compressor is running"
+    with Plant = Simulator.new(one_cryostat, north_trips([2])) {
+  expect log_of(one_cryostat).lines()[4..].join("\n") == """
+    0h02m  north  tripped
+    0h02m  north  warm-up command sent to a
+    0h02m  a  warm-up: waiting for room temperature after north tripped
+    0h04m  a  warm-up: waiting for north to restart
+    0h06m  north  restarted
+    0h06m  a  warm-up: done, starting from the first stage
+    0h06m  a  precool: set-point 195 K
+    0h07m  a  precool: sensor confirms 195 K
+    0h07m  a  base: set-point 95 K
+    0h08m  a  base: sensor confirms 95 K
+    0h08m  a  cold
+    """
+}
+
+test "a dependent that wasn't started is warmed too, and never cooled"
+    with Plant = Simulator.new(mid_vent, north_trips([1])) {
+  run(mid_vent, mid_vent.select(["a"]), _ => {})
+  expect Plant.warm_up.calls.map(call => call.args.cryostat) == ["c", "a", "b"]
+  expect before Plant.cool_to(name, _, _) { name == "a" }
 }

@@ -15,11 +15,17 @@ pub type Event =
   | vent_opened(stage: Text, rise: Bar, pressure: Bar)
   | vent_closed(stage: Text, pressure: Bar)
   | cold
+  | starting_over
+  | tripped
+  | warm_up_sent(cryostat: Text)
+  | restarted
 
-// Why a vent can't begin yet.
+// What a cryostat has to wait for, before a vent or after a trip.
 pub type Obstacle =
   | behind(cryostat: Text)  // That one is venting, or is first in line.
   | tank_above(Bar)         // The gas would only fit at this pressure or less.
+  | still_cold(compressor: Text)
+  | stopped(compressor: Text)
 
 pub shared port Logbook = Inbox { add, take_all }
 
@@ -48,6 +54,10 @@ fn Event.describe(self) -> Text {
       "{stage}: vent opens for {show_bar(rise)}, tank at {show_bar(pressure)}"
     :vent_closed(stage, pressure) => "{stage}: vent closes, tank at {show_bar(pressure)}"
     :cold => "cold"
+    :starting_over => "warm-up: done, starting from the first stage"
+    :tripped => "tripped"
+    :warm_up_sent(cryostat) => "warm-up command sent to {cryostat}"
+    :restarted => "restarted"
   }
 }
 
@@ -56,6 +66,8 @@ pub fn Obstacle.describe(self) -> Text {
   match self {
     :behind(cryostat) => "{cryostat} to finish its vent"
     :tank_above(pressure) => "the tank to fall to {show_bar(pressure)}"
+    :still_cold(compressor) => "room temperature after {compressor} tripped"
+    :stopped(compressor) => "{compressor} to restart"
   }
 }
 

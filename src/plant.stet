@@ -9,25 +9,49 @@ pub shared port Plant = Simulator {
   advance,
   temperature,
   cool_to,
+  warm_up,
+  is_warming,
   gauge,
   open_vent,
   close_vent,
+  is_running,
+  has_trips_ahead,
+  restart,
 }
 
-pub type Simulator { minute: Minutes = 0, cryostats: Map<Text, Ramp>, tank: Tank }
+// A compressor is to trip this many minutes after the start.
+pub data Trip { compressor: Text, minute: Minutes }
+
+pub type Simulator {
+  minute: Minutes = 0,
+  cryostats: Map<Text, Ramp>,
+  compressors: Map<Text, Motor>,
+  tank: Tank,
+}
 
 // A cryostat's temperature moves toward its target at a steady rate.
 type Ramp {
   kelvin: Kelvin = room_temperature,
   target: Kelvin = room_temperature,
   per_minute: Kelvin = 0,
+  is_warming: Bool = false,
 }
 
-pub fn Simulator.new(lab: Lab) -> Simulator {
-  Simulator {
+type Motor { is_running: Bool = true, trips_ahead: Set<Minutes> = Set() }
+
+pub fn Simulator.new(lab: Lab, trips: [Trip] = []) -> Simulator {
+  var simulator = Simulator {
     cryostats: Map.of(lab.cryostats, cryostat => (Text(cryostat.name), Ramp {})),
+    compressors: Map.of(lab.compressors, compressor => (Text(compressor.name), Motor {})),
     tank: Tank.new(lab.tank),
   }
+
+  for trip in trips {
+    simulator.motor(trip.compressor).trips_ahead.add(trip.minute)
+  }
+
+  simulator.trip_compressors()
+  simulator
 }
 
 fn Simulator.now(self) -> Minutes { @minute }
@@ -37,21 +61,48 @@ fn Simulator.advance(edit self) {
   @minute += 1
   @tank.advance()
   for _, edit ramp in @cryostats { ramp.advance() }
+  @trip_compressors()
+}
+
+fn Simulator.trip_compressors(edit self) {
+  for _, edit motor in @compressors {
+    if motor.trips_ahead.swap_remove(@minute) { motor.is_running = false }
+  }
 }
 
 fn Simulator.temperature(self, cryostat: Str) -> Kelvin { @ramp(cryostat).kelvin }
 
 fn Simulator.cool_to(edit self, cryostat: Str, kelvin: PositiveKelvin, per_minute: PositiveKelvin) {
   edit ramp = @ramp(cryostat)
-  ramp.target = kelvin
-  ramp.per_minute = per_minute
+  ramp = Ramp { ..ramp, target: kelvin, per_minute, is_warming: false }
 }
+
+fn Simulator.warm_up(edit self, cryostat: Str, per_minute: PositiveKelvin) {
+  edit ramp = @ramp(cryostat)
+  ramp = Ramp { ..ramp, target: room_temperature, per_minute, is_warming: true }
+}
+
+// True from a warm-up command until the next set-point, even at room temperature.
+fn Simulator.is_warming(self, cryostat: Str) -> Bool { @ramp(cryostat).is_warming }
 
 fn Simulator.gauge(self) -> Gauge { @tank.gauge() }
 
 fn Simulator.open_vent(edit self, cryostat: Str, vent: Vent) { @tank.open_vent(cryostat, vent) }
 
 fn Simulator.close_vent(edit self, cryostat: Str) { @tank.close_vent(cryostat) }
+
+fn Simulator.is_running(self, compressor: Str) -> Bool { @motor(compressor).is_running }
+
+// This only tells a task when there's nothing left to watch for.
+fn Simulator.has_trips_ahead(self, compressor: Str) -> Bool {
+  not @motor(compressor).trips_ahead.is_empty()
+}
+
+fn Simulator.restart(edit self, compressor: Str) { @motor(compressor).is_running = true }
+
+fn Simulator.motor(self, compressor: Str) -> edit Motor {
+  @compressors.get(compressor) else panic("the compressor is one of the lab's")
+}
 
 fn Simulator.ramp(self, cryostat: Str) -> edit Ramp {
   @cryostats.get(cryostat) else panic("the cryostat is one of the lab's")

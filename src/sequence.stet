@@ -1,15 +1,37 @@
-// The task that takes one cryostat through its stages.
+// The task that takes one cryostat through its stages, and through them again after a trip.
 import ./lab { Cryostat, PositiveBar, Stage, Vent }
 import ./logbook { Obstacle, note }
 import ./plant { Plant }
 import ./turns
+import ./units { room_temperature }
 import ./venting { VentLine }
+
+// The compressor's task has sent this cryostat its warm-up command.
+type Tripped {}
 
 pub fn run(cryostat: Cryostat, tank_limit: PositiveBar) {
   turns.wait_for(:stages)
-  note(cryostat.name, :began)
-  run_stages(cryostat, tank_limit)
-  note(cryostat.name, :cold)
+  loop {
+    note(cryostat.name, :began)
+    cool_down(cryostat, tank_limit)
+    note(cryostat.name, :cold)
+
+    // A trip warms a cold cryostat too, which then needs another cooldown.
+    stay_cold(cryostat) catch Tripped(_) { continue }
+    return
+  }
+}
+
+fn cool_down(cryostat: Cryostat, tank_limit: PositiveBar) {
+  loop {
+    if Plant.is_warming(cryostat.name) { finish_warm_up(cryostat) }
+    run_stages(cryostat, tank_limit) catch Tripped(_) { continue }
+    return
+  }
+}
+
+fn stay_cold(cryostat: Cryostat) {
+  while Plant.has_trips_ahead(cryostat.compressor) { next_minute(cryostat) }
 }
 
 fn run_stages(cryostat: Cryostat, tank_limit: PositiveBar) {
@@ -27,7 +49,7 @@ fn reach_set_point(cryostat: Cryostat, stage: Stage) {
   loop {
     reading = Plant.temperature(cryostat.name)
     if reading <= stage.kelvin { return note(cryostat.name, :confirmed(stage.name, reading)) }
-    turns.wait_for(:stages)
+    next_minute(cryostat)
   }
 }
 
@@ -36,17 +58,23 @@ fn hold(cryostat: Cryostat, stage: Stage) {
     note(cryostat.name, :holding(stage.name, stage.hold_minutes))
   }
 
-  for _ in 0..stage.hold_minutes { turns.wait_for(:stages) }
+  for _ in 0..stage.hold_minutes { next_minute(cryostat) }
 }
 
 fn run_vent(cryostat: Cryostat, stage: Stage, vent: Vent, tank_limit: PositiveBar) {
   VentLine.join(cryostat.name, Plant.now())
-  open_vent_when_clear(cryostat, stage, vent, tank_limit)
-  for _ in 0..vent.minutes { turns.wait_for(:stages) }
-
-  Plant.close_vent(cryostat.name)
-  note(cryostat.name, :vent_closed(stage.name, Plant.gauge().pressure))
-  VentLine.leave(cryostat.name)
+  with_cleanup(
+    () => VentLine.leave(cryostat.name),
+    () => {
+      open_vent_when_clear(cryostat, stage, vent, tank_limit)
+      with_cleanup(
+        () => close_vent(cryostat, stage),
+        () => {
+          for _ in 0..vent.minutes { next_minute(cryostat) }
+        },
+      )
+    },
+  )
 }
 
 fn open_vent_when_clear(cryostat: Cryostat, stage: Stage, vent: Vent, tank_limit: PositiveBar) {
@@ -56,7 +84,47 @@ fn open_vent_when_clear(cryostat: Cryostat, stage: Stage, vent: Vent, tank_limit
     obstacle = venting.try_open(cryostat.name, vent, tank_limit) else break
     if logged != obstacle { note(cryostat.name, :waiting(stage.name, obstacle)) }
     logged = obstacle
+
+    // After a trip, this leaves the line before anyone looks at who's first.
+    next_minute(cryostat)
   }
 
   note(cryostat.name, :vent_opened(stage.name, vent.rise_bar, Plant.gauge().pressure))
+}
+
+fn close_vent(cryostat: Cryostat, stage: Stage) {
+  Plant.close_vent(cryostat.name)
+  note(cryostat.name, :vent_closed(stage.name, Plant.gauge().pressure))
+}
+
+fn finish_warm_up(cryostat: Cryostat) {
+  var logged: Obstacle? = none
+  while obstacle_to_starting_over(cryostat) is some(obstacle) {
+    if logged != obstacle { note(cryostat.name, :waiting("warm-up", obstacle)) }
+    logged = obstacle
+    turns.wait_for(:stages)
+  }
+
+  note(cryostat.name, :starting_over)
+}
+
+fn obstacle_to_starting_over(cryostat: Cryostat) -> Obstacle? {
+  if Plant.temperature(cryostat.name) < room_temperature { return :still_cold(cryostat.compressor) }
+  if Plant.is_running(cryostat.compressor) { none } else { :stopped(cryostat.compressor) }
+}
+
+// Every wait in a stage goes through here, so that nothing is commanded on top of a warm-up.
+fn next_minute(cryostat: Cryostat) {
+  turns.wait_for(:stages)
+  if Plant.is_warming(cryostat.name) { fail Tripped {} }
+}
+
+// Runs `cleanup` after `work`, even if a trip cuts that short.
+fn with_cleanup(cleanup: fn(), work: fn() fails Tripped) {
+  work() catch tripped {
+    cleanup()
+    fail tripped
+  }
+
+  cleanup()
 }
