@@ -27,3 +27,4 @@
 - A trip comes before anything else in its minute. It closes its dependents' vents at once, and they
   lose their places in the line for the tank.
 - A compressor restarts `restart_minutes` after its trip, without waiting for its dependents to warm.
+- A trip that's asked for while its compressor is stopped, or in the minute of its restart, is refused.

@@ -1,4 +1,4 @@
-// cooldown LAB [CRYOSTAT...]
+// cooldown LAB [CRYOSTAT...] [--trip COMPRESSOR@TIME]...
 import cli
 import io
 import system
@@ -6,23 +6,28 @@ import unicode
 import ./control
 import ./lab { Mistake }
 import ./plant { Plant, Simulator }
+import ./trips
 
 // Cools a lab's simulated cryostats at the same time, and logs each step.
 data Options {
   lab_file: cli.File,     // the lab's description, in JSON
   cryostats: List<Text>,  // the cryostats to cool; all of them if none is named
+  trips: List<Text>,      // trip a compressor this long after the start, as in north@1h30m
 }
 
-Options is cli.Cli { lab_file as "LAB", cryostats as "CRYOSTAT" }
+Options is cli.Cli {
+  lab_file as "LAB", cryostats as "CRYOSTAT", trips as "--trip WHEN"
+}
 
 fn run(options: Options) {
   source = io.read(options.lab_file.path()) catch e { fail Mistake { message: "{e}" } }
   described = lab.read(source)
   started = described.select(options.cryostats)
+  planned = trips.read(options.trips, described)
 
   width = described.names().map(name => unicode.display_width(name)).max()
     else panic("a lab has a cryostat")
-  with Plant = Simulator.new(described) {
+  with Plant = Simulator.new(described, planned) {
     control.run(described, started, entry => Console.print(entry.line(width)))
   }
 }

@@ -29,3 +29,14 @@ test "a lab that can't be read is refused" with scenarios {
     expect run_command("empty.json") == refusal(`"tank": is needed`)
   })
 }
+
+test "--trip trips a compressor" with scenarios {
+  with_tool(() => {
+    log = run_command("lab.json --trip south@1h --trip north@90m").stdout
+    expect log.contains("  1h00m  south  tripped\n") and log.contains("  1h45m  south  restarted\n")
+    expect log.contains("  1h30m  north  tripped\n") and log.contains("  2h00m  north  restarted\n")
+
+    expect run_command("lab.json --trip west@1h")
+      == refusal("--trip: there's no compressor named west")
+  })
+}
