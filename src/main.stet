@@ -6,9 +6,11 @@ import unicode
 import ./control
 import ./lab { Mistake }
 import ./plant { Plant, Simulator }
+import ./summary { Summary }
 import ./trips
 
-// Cools a lab's simulated cryostats at the same time, and logs each step.
+// Cools a lab's simulated cryostats at the same time. Logs each step, and then prints how long each
+// cooldown took and where it had to wait.
 data Options {
   lab_file: cli.File,     // the lab's description, in JSON
   cryostats: List<Text>,  // the cryostats to cool; all of them if none is named
@@ -27,9 +29,16 @@ fn run(options: Options) {
 
   width = described.names().map(name => unicode.display_width(name)).max()
     else panic("a lab has a cryostat")
+  var summary = Summary.new()
   with Plant = Simulator.new(described, planned) {
-    control.run(described, started, entry => Console.print(entry.line(width)))
+    control.run(described, started, entry => {
+      Console.print(entry.line(width))
+      summary.add(entry)
+    })
   }
+
+  Console.print("")
+  for line in summary.lines() { Console.print(line) }
 }
 
 fn main() -> u8 {

@@ -40,3 +40,19 @@ test "--trip trips a compressor" with scenarios {
       == refusal("--trip: there's no compressor named west")
   })
 }
+
+test "the example's summary follows its log" with scenarios {
+  with_tool(() => {
+    outcome = run_command("lab.json")
+    expect outcome.exit_code == 0 and outcome.stderr == ""
+    expect outcome.stdout.cut_text("  6h44m  cedar  cold\n\n").1 == """
+      alder took 4h50m, from 0h00m to 4h50m, and never waited
+      birch took 5h39m, from 0h00m to 5h39m, and waited for 0h54m of that
+        precool: 0h14m from 2h10m, for alder to finish its vent
+        precool: 0h40m from 2h24m, for the tank to fall to 3 bar
+      cedar took 6h44m, from 0h00m to 6h44m, and waited for 1h14m of that
+        condense: 1h14m from 3h30m, for the tank to fall to 5 bar
+
+      """
+  })
+}

@@ -1,0 +1,42 @@
+import ./logbook { Event }
+
+fn summary_of(entries: [(Minutes, Str, Event)]) -> Text {
+  var summary = Summary.new()
+  for (minute, subject, event) in entries { summary.add(Entry { minute, subject, event }) }
+  summary.lines().join("\n")
+}
+
+test "each wait lasts until that cryostat's next entry" {
+  expect summary_of([
+    (0, "b", :began),
+    (0, "a", :began),
+    (10, "b", :waiting("precool", :behind("a"))),
+    (12, "south", :tripped),
+    (15, "a", :cold),
+    (15, "b", :waiting("precool", :tank_above(3))),
+    (75, "b", :vent_opened("precool", 7, 3)),
+    (90, "b", :cold),
+  ]) == """
+    b took 1h30m, from 0h00m to 1h30m, and waited for 1h05m of that
+      precool: 0h05m from 0h10m, for a to finish its vent
+      precool: 1h00m from 0h15m, for the tank to fall to 3 bar
+    a took 0h15m, from 0h00m to 0h15m, and never waited
+    """
+}
+
+test "a trip after the end makes a second cooldown, and the time spent cold is in neither" {
+  expect summary_of([
+    (0, "a", :began),
+    (5, "a", :cold),
+    (60, "a", :began),
+    (60, "a", :waiting("warm-up", :still_cold("north"))),
+    (63, "a", :waiting("warm-up", :stopped("north"))),
+    (64, "a", :starting_over),
+    (69, "a", :cold),
+  ]) == """
+    a took 0h05m, from 0h00m to 0h05m, and never waited
+    a took 0h09m, from 1h00m to 1h09m, and waited for 0h04m of that
+      warm-up: 0h03m from 1h00m, for room temperature after north tripped
+      warm-up: 0h01m from 1h03m, for north to restart
+    """
+}
