@@ -1,3 +1,4 @@
+import ./drawn { Drawn }
 import ./lab { Vent }
 import ./plant { Simulator, Trip }
 import ./samples { cryostat, lab_of, stage }
@@ -133,4 +134,45 @@ test "a dependent that wasn't started is warmed too, and never cooled"
   run(mid_vent, mid_vent.select(["a"]), _ => {})
   expect Plant.warm_up.calls.map(call => call.args.cryostat) == ["c", "a", "b"]
   expect before Plant.cool_to(name, _, _) { name == "a" }
+}
+
+// The cryostats that have had a warm-up command since the compressor last restarted, in order.
+fn warmed_since_restart(lab: Lab, compressor: Str) -> List<Text> {
+  restart = Plant.restart.calls.last_where(call => call.args.compressor == compressor)
+  since = restart?.start_index else -1
+  Plant.warm_up.calls
+    .filter(call => call.start_index > since)
+    .map(call => call.args.cryostat)
+    .filter(name => dependents(lab, compressor).has(name))
+}
+
+fn dependents(lab: Lab, compressor: Str) -> List<Text> {
+  lab.cryostats.filter(fed => fed.compressor == compressor).map(fed => Text(fed.name))
+}
+
+// Whether the cryostat's sensor has confirmed its latest set-point, if it has one. After a warm-up
+// command, that's room temperature.
+fn is_confirmed(name: Str) -> Bool {
+  set_point = Plant.cool_to.calls.last_where(call => call.args.cryostat == name) else return true
+  warm_up = Plant.warm_up.calls.last_where(call => call.args.cryostat == name)
+  sensed = Plant.temperature.calls.last_where(call => call.args.cryostat == name) else return false
+  reading = sensed.result else return false
+  if warm_up is some(command) and command.start_index > set_point.start_index {
+    return sensed.start_index > command.start_index and reading == 295
+  }
+
+  sensed.start_index > set_point.start_index and reading <= set_point.args.kelvin
+}
+
+test "the rules hold in any lab, with any trips and any order of tasks" (drawn: Drawn)
+    with Plant = Simulator.new(drawn.lab(), drawn.planned_trips()) {
+  lab = drawn.lab()
+  started = lab.select(drawn.started())
+  always(() => is_tank_safe(lab), () => simulate(() => run(lab, started, _ => {})))
+
+  expect Plant.restart.calls.size == drawn.trips.size
+  expect before Plant.restart(name) { warmed_since_restart(lab, name) == dependents(lab, name) }
+  expect before Plant.cool_to(name, _, _) { is_confirmed(name) }
+  expect started.all(cooled => Plant.temperature(cooled.name) == cooled.stages.last()?.kelvin)
+  expect Plant.gauge().open_vents.is_empty()
 }
