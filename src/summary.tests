@@ -1,4 +1,8 @@
+import ./control
+import ./drawn { Drawn }
 import ./logbook { Event }
+import ./model { Timing }
+import ./plant { Plant, Simulator }
 
 fn summary_of(entries: [(Minutes, Str, Event)]) -> Text {
   var summary = Summary.new()
@@ -39,4 +43,21 @@ test "a trip after the end makes a second cooldown, and the time spent cold is i
       warm-up: 0h03m from 1h00m, for room temperature after north tripped
       warm-up: 0h01m from 1h03m, for north to restart
     """
+}
+
+test "the times agree with a plain model, in any order of tasks" (drawn: Drawn)
+    with Plant = Simulator.new(drawn.lab(), drawn.planned_trips()) {
+  lab = drawn.lab()
+  started = lab.select(drawn.started())
+  var summary = Summary.new()
+  simulate(() => control.run(lab, started, entry => summary.add(entry)))
+
+  timings = summary.cooldowns.map(cooldown => Timing {
+    cryostat: cooldown.cryostat,
+    start: cooldown.start,
+    end: cooldown.last_entry,
+    waited: cooldown.waits.sum(wait => wait.minutes()),
+  })
+
+  expect timings == model.timings(lab, started, drawn.planned_trips())
 }

@@ -1,0 +1,120 @@
+// A plain version of the whole lab, to compare the program with. It's one loop over the minutes,
+// with no tasks, and shares only the lab's types with the program.
+import ./lab { Cryostat, Lab }
+import ./plant { Trip }
+import ./units { Bar, Kelvin }
+
+pub data Timing { cryostat: Text, start: Int, end: Int = 0, waited: Int = 0 }
+
+type Activity =
+  | cooling
+  | holding(until: Int)
+  | queued(since: Int)
+  | venting(until: Int, gas_left: Bar)
+  | warming
+  | cold
+
+// `timing` is the index of its latest cooldown.
+type Unit {
+  cryostat: Cryostat,
+  timing: Int,
+  kelvin: Kelvin = 295,
+  stage: Int = 0,
+  activity: Activity = :cooling,
+}
+
+// Returns each cooldown, in the order they began.
+pub fn timings(lab: Lab, started: [Cryostat], trips: [Trip]) -> List<Timing> {
+  var units =
+    List.filled_by(started.size, index => Unit { cryostat: started[index], timing: index })
+  var found = started.map(cryostat => Timing { cryostat: cryostat.name, start: 0 })
+  var pressure: Bar = lab.tank.start_bar, now = 0
+  while units.any(unit => unit.activity is not :cold) or trips.any(trip => trip.minute >= now) {
+    for edit unit in units {
+      if trips.has(Trip { compressor: unit.cryostat.compressor, minute: now }) {
+        if unit.activity is :cold {
+          unit.timing = found.size
+          found.push(Timing { cryostat: unit.cryostat.name, start: now })
+        }
+
+        unit.activity = :warming
+      }
+
+      if unit.activity is :cold { continue }
+      unit.step(now, is_stopped(lab, trips, unit.cryostat.compressor, now))
+      found[unit.timing].end = now
+    }
+
+    open_next_vent(edit units, lab.tank.limit_bar - pressure, now)
+    for edit unit in units {
+      if unit.activity is :queued(_) | :warming { found[unit.timing].waited += 1 }
+      pressure += unit.pass_minute(now)
+    }
+
+    pressure = max(pressure - lab.tank.recovery_bar_per_minute, 0)
+    now += 1
+  }
+
+  found
+}
+
+fn is_stopped(lab: Lab, trips: [Trip], name: Str, now: Int) -> Bool {
+  lab.compressors.any(
+    compressor => compressor.name == name and trips.any(trip => {
+      trip.compressor == name and trip.minute <= now < trip.minute + compressor.restart_minutes
+    })
+  )
+}
+
+// Does all that takes no time.
+fn Unit.step(edit self, now: Int, is_stopped: Bool) {
+  loop {
+    stage = @cryostat.stages[@stage]
+    match @activity {
+      :warming if @kelvin == 295 and not is_stopped => {
+        @stage = 0
+        @activity = :cooling
+      }
+      :cooling if @kelvin == stage.kelvin => @activity = :holding(now + stage.hold_minutes)
+      :holding(until) if until == now and stage.vent is not none => @activity = :queued(now)
+      :holding(until) | :venting(until, _) if until == now => {
+        if @stage == @cryostat.stages.size - 1 {
+          @activity = :cold
+        } else {
+          @stage += 1
+          @activity = :cooling
+        }
+      }
+      else => return
+    }
+  }
+}
+
+fn open_next_vent(edit units: [Unit], room: Bar, now: Int) {
+  if units.any(unit => unit.activity is :venting(_, _)) { return }
+  for minute in 0..=now {
+    for edit unit in units {
+      if unit.activity != :queued(minute) { continue }
+      vent = unit.cryostat.stages[unit.stage].vent else panic("it's queued for a vent")
+      if vent.rise_bar <= room { unit.activity = :venting(now + vent.minutes, vent.rise_bar) }
+      return
+    }
+  }
+}
+
+// Returns the gas that it sent to the tank.
+fn Unit.pass_minute(edit self, now: Int) -> Bar {
+  stage = @cryostat.stages[@stage]
+  match @activity {
+    :cooling => @kelvin = max(@kelvin - stage.kelvin_per_minute, stage.kelvin)
+    :warming => @kelvin = min(@kelvin + @cryostat.warm_kelvin_per_minute, 295)
+    :venting(until, gas_left) => {
+      gas = gas_left.div(until - now, :down)
+      @activity = :venting(until, gas_left - gas)
+      return gas
+    }
+    else => {}
+  }
+
+  0
+}
