@@ -20,7 +20,11 @@ expect_text() {
 }
 
 expect_exit 0 "$PROGRAM" "$examples/lab.json"
-expect_text out cedar
+expect_text out 'cedar took 6h44m'
+
+expect_exit 0 "$PROGRAM" "$examples/lab.json" alder --trip north@2h15m
+expect_text out 'warm-up command sent to birch'
+expect_text out 'alder took 10h43m'
 
 expect_exit 2 "$PROGRAM" missing
 expect_text err 'no such file or folder'
