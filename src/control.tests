@@ -60,9 +60,8 @@ test "vents take turns, and wait for room in the tank" with Plant = Simulator.ne
     == """
       0h01m  a  base: vent opens for 8 bar, tank at 0 bar
       0h01m  b  base: waiting for a to finish its vent
-      0h02m  c  base: waiting for a to finish its vent
+      0h02m  c  base: waiting for b to finish its vent
       0h03m  a  base: vent closes, tank at 6 bar
-      0h03m  c  base: waiting for b to finish its vent
       0h03m  b  base: waiting for the tank to fall to 3 bar
       0h06m  b  base: vent opens for 7 bar, tank at 3 bar
       0h07m  b  base: vent closes, tank at 9 bar

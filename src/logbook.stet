@@ -22,7 +22,7 @@ pub type Event =
 
 // What a cryostat has to wait for, before a vent or after a trip.
 pub type Obstacle =
-  | behind(cryostat: Text)  // That one is venting, or is first in line.
+  | behind(cryostat: Text)  // That one is just ahead in the line for the tank.
   | tank_above(Bar)         // The gas would only fit at this pressure or less.
   | still_cold(compressor: Text)
   | stopped(compressor: Text)

@@ -4,7 +4,7 @@ import ./logbook { Obstacle, note }
 import ./plant { Plant }
 import ./turns
 import ./units { room_temperature }
-import ./venting { VentLine }
+import ./venting { Place, VentLine }
 
 // The compressor's task has sent this cryostat its warm-up command.
 type Tripped {}
@@ -62,11 +62,11 @@ fn hold(cryostat: Cryostat, stage: Stage) {
 }
 
 fn run_vent(cryostat: Cryostat, stage: Stage, vent: Vent, tank_limit: PositiveBar) {
-  VentLine.join(cryostat.name, Plant.now())
+  place = VentLine.join(cryostat.name, Plant.now())
   with_cleanup(
-    () => VentLine.leave(cryostat.name),
+    () => VentLine.leave(place),
     () => {
-      open_vent_when_clear(cryostat, stage, vent, tank_limit)
+      open_vent_when_clear(cryostat, stage, place, vent, tank_limit)
       with_cleanup(
         () => close_vent(cryostat, stage),
         () => {
@@ -77,15 +77,21 @@ fn run_vent(cryostat: Cryostat, stage: Stage, vent: Vent, tank_limit: PositiveBa
   )
 }
 
-fn open_vent_when_clear(cryostat: Cryostat, stage: Stage, vent: Vent, tank_limit: PositiveBar) {
+fn open_vent_when_clear(
+  cryostat: Cryostat,
+  stage: Stage,
+  place: Place,
+  vent: Vent,
+  tank_limit: PositiveBar,
+) {
   var logged: Obstacle? = none
   loop {
     turns.wait_for(:vents)
-    obstacle = venting.try_open(cryostat.name, vent, tank_limit) else break
+    obstacle = venting.try_open(place, vent, tank_limit) else break
     if logged != obstacle { note(cryostat.name, :waiting(stage.name, obstacle)) }
     logged = obstacle
 
-    // After a trip, this leaves the line before anyone looks at who's first.
+    // After a trip, this leaves the line before anyone looks at who's in it.
     next_minute(cryostat)
   }
 

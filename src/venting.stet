@@ -5,26 +5,25 @@ import ./plant { Plant }
 import ./tank { Gauge }
 import ./units { Minutes }
 
-pub shared port VentLine = Line { join, leave, first }
+pub shared port VentLine = Line { join, leave, ahead_of }
 
 // The cryostats that have asked to vent and haven't finished. Nobody may pass, or a stream of small
 // vents could keep the tank too full for a large one. `ranks` has the declared order, for ties.
 pub type Line { ranks: Map<Text, Int>, places: List<Place> = [] }
 
-type Place { cryostat: Text, asked_at: Minutes, rank: Int }
+pub type Place { pub readonly cryostat: Text, asked_at: Minutes, rank: Int }
 
 pub fn Line.new(take ranks: Map<Text, Int>) -> Line { Line { ranks } }
 
 // Opens the vent of a cryostat that's in the line, or returns what it has to wait for.
-pub fn try_open(cryostat: Str, vent: Vent, limit: PositiveBar) -> Obstacle? {
-  first = VentLine.first() else panic("the cryostat has joined the line")
-  if first != cryostat { return :behind(first) }
+pub fn try_open(place: Place, vent: Vent, limit: PositiveBar) -> Obstacle? {
+  if VentLine.ahead_of(place) is some(other) { return :behind(other) }
 
   // The line is only for fairness. Safety rests on the tank's own sensors, and on no other task
   // running between reading them and opening the vent.
   atomic Plant {
     obstacle = obstacle_to(vent, Plant.gauge(), limit)
-    if obstacle is none { Plant.open_vent(cryostat, vent) }
+    if obstacle is none { Plant.open_vent(place.cryostat, vent) }
     obstacle
   }
 }
@@ -36,12 +35,19 @@ fn obstacle_to(vent: Vent, gauge: Gauge, limit: PositiveBar) -> Obstacle? {
   if gauge.pressure > highest_start { :tank_above(highest_start) } else { none }
 }
 
-fn Line.join(edit self, cryostat: Str, asked_at: Minutes) {
+fn Line.join(edit self, cryostat: Str, asked_at: Minutes) -> Place {
   rank = @ranks.get(cryostat) else panic("the cryostat is one of the lab's")
-  ahead = @places.partition_point(place => (place.asked_at, place.rank) < (asked_at, rank))
-  @places.insert(ahead, Place { cryostat, asked_at, rank })
+  place = Place { cryostat, asked_at, rank }
+  @places.insert(@count_ahead(place), place)
+  place
 }
 
-fn Line.leave(edit self, cryostat: Str) { @places.retain(place => place.cryostat != cryostat) }
+fn Line.leave(edit self, place: Place) { @places.retain(other => other != place) }
 
-fn Line.first(self) -> Text? { @places.first()?.cryostat }
+// The cryostat that's just ahead. Naming the first in line would have every waiting cryostat log a
+// new wait for each vent.
+fn Line.ahead_of(self, place: Place) -> Text? { @places.get(@count_ahead(place) - 1)?.cryostat }
+
+fn Line.count_ahead(self, place: Place) -> Size {
+  @places.partition_point(other => (other.asked_at, other.rank) < (place.asked_at, place.rank))
+}

@@ -12,18 +12,21 @@ test "a vent may fill the tank exactly to its limit, and no further" {
 }
 
 test "the line goes by who asked first, and then by the declared order" {
-  VentLine.join("b", 5)
-  a_asked_at = each(5, 6)
-  VentLine.join("a", a_asked_at)
-  expect VentLine.first() == if a_asked_at == 5 { "a" } else { "b" }
+  b = VentLine.join("b", 5)
+  tied = VentLine.join("a", 5)
+  expect VentLine.ahead_of(tied) is none and VentLine.ahead_of(b) == "a"
+
+  VentLine.leave(tied)
+  later = VentLine.join("a", 6)
+  expect VentLine.ahead_of(b) is none and VentLine.ahead_of(later) == "b"
 }
 
 test "an open vent holds back even the first in line" {
   Plant.open_vent("b", Vent { rise_bar: 1, minutes: 1 })
-  VentLine.join("a", 0)
-  expect try_open("a", six_bar, 10) == :behind("b")
+  place = VentLine.join("a", 0)
+  expect try_open(place, six_bar, 10) == :behind("b")
 
   Plant.close_vent("b")
-  expect try_open("a", six_bar, 10) is none
+  expect try_open(place, six_bar, 10) is none
   expect Plant.gauge().open_vents == ["a"]
 }
