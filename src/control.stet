@@ -17,7 +17,7 @@ pub fn run(lab: Lab, started: [Cryostat], on_entry: fn(Entry)) {
       index => if lab.compressors.get(index) is some(compressor) {
         supervisor.run(compressor, lab.cryostats)
       } else {
-        sequence.run(started[index - lab.compressors.size], lab.tank.limit_bar)
+        sequence.run(started[index - lab.compressors.size])
       },
       () => for entry in Logbook.take_all() { on_entry(entry) },
       () => Plant.advance(),

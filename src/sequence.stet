@@ -1,5 +1,5 @@
 // The task that takes one cryostat through its stages, and through them again after a trip.
-import ./lab { Cryostat, PositiveBar, Stage, Vent }
+import ./lab { Cryostat, Stage, Vent }
 import ./logbook { Obstacle, note }
 import ./plant { Plant }
 import ./turns
@@ -9,11 +9,11 @@ import ./venting { Place, VentLine }
 // The compressor's task has sent this cryostat its warm-up command.
 type Tripped {}
 
-pub fn run(cryostat: Cryostat, tank_limit: PositiveBar) {
+pub fn run(cryostat: Cryostat) {
   turns.wait_for(:stages)
   loop {
     note(cryostat.name, :began)
-    cool_down(cryostat, tank_limit)
+    cool_down(cryostat)
     note(cryostat.name, :cold)
 
     // A trip warms a cold cryostat too, which then needs another cooldown.
@@ -22,10 +22,10 @@ pub fn run(cryostat: Cryostat, tank_limit: PositiveBar) {
   }
 }
 
-fn cool_down(cryostat: Cryostat, tank_limit: PositiveBar) {
+fn cool_down(cryostat: Cryostat) {
   loop {
     if Plant.is_warming(cryostat.name) { finish_warm_up(cryostat) }
-    run_stages(cryostat, tank_limit) catch Tripped(_) { continue }
+    run_stages(cryostat) catch Tripped(_) { continue }
     return
   }
 }
@@ -34,11 +34,11 @@ fn stay_cold(cryostat: Cryostat) {
   while Plant.has_trips_ahead(cryostat.compressor) { next_minute(cryostat) }
 }
 
-fn run_stages(cryostat: Cryostat, tank_limit: PositiveBar) {
+fn run_stages(cryostat: Cryostat) {
   for stage in cryostat.stages {
     reach_set_point(cryostat, stage)
     hold(cryostat, stage)
-    if stage.vent is some(vent) { run_vent(cryostat, stage, vent, tank_limit) }
+    if stage.vent is some(vent) { run_vent(cryostat, stage, vent) }
   }
 }
 
@@ -61,12 +61,12 @@ fn hold(cryostat: Cryostat, stage: Stage) {
   for _ in 0..stage.hold_minutes { next_minute(cryostat) }
 }
 
-fn run_vent(cryostat: Cryostat, stage: Stage, vent: Vent, tank_limit: PositiveBar) {
+fn run_vent(cryostat: Cryostat, stage: Stage, vent: Vent) {
   place = VentLine.join(cryostat.name, Plant.now())
   with_cleanup(
     () => VentLine.leave(place),
     () => {
-      open_vent_when_clear(cryostat, stage, place, vent, tank_limit)
+      open_vent_when_clear(cryostat, stage, place, vent)
       with_cleanup(
         () => close_vent(cryostat, stage),
         () => {
@@ -77,17 +77,11 @@ fn run_vent(cryostat: Cryostat, stage: Stage, vent: Vent, tank_limit: PositiveBa
   )
 }
 
-fn open_vent_when_clear(
-  cryostat: Cryostat,
-  stage: Stage,
-  place: Place,
-  vent: Vent,
-  tank_limit: PositiveBar,
-) {
+fn open_vent_when_clear(cryostat: Cryostat, stage: Stage, place: Place, vent: Vent) {
   var logged: Obstacle? = none
   loop {
     turns.wait_for(:vents)
-    obstacle = venting.try_open(place, vent, tank_limit) else break
+    obstacle = venting.try_open(place, vent) else break
     if logged != obstacle { note(cryostat.name, :waiting(stage.name, obstacle)) }
     logged = obstacle
 

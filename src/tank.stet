@@ -1,21 +1,23 @@
 // The simulated recovery tank. Like the real one, it takes whatever it's sent.
-import ./lab { Pressure, TankRating, Vent }
+import ./lab { PositiveBar, Pressure, TankRating, Vent }
 import ./units { Bar, Minutes }
 
-// What the tank's sensors show. `open_vents` has the names of the cryostats that are venting.
-pub data Gauge { pressure: Pressure, open_vents: List<Text> }
+// The tank's state and its limit. `open_vents` has the names of the cryostats that are venting.
+pub data Gauge { pressure: Pressure, limit: PositiveBar, open_vents: List<Text> }
 
-pub type Tank { pressure: Pressure, recovery_per_minute: Pressure, inflows: List<Inflow> = [] }
+pub type Tank { rating: TankRating, pressure: Pressure, inflows: List<Inflow> = [] }
 
 // An open vent, and the part of its gas that's still to come.
 type Inflow { cryostat: Text, gas_left: Pressure, minutes_left: Minutes }
 
-pub fn Tank.new(rating: TankRating) -> Tank {
-  Tank { pressure: rating.start_bar, recovery_per_minute: rating.recovery_bar_per_minute }
-}
+pub fn Tank.new(rating: TankRating) -> Tank { Tank { rating, pressure: rating.start_bar } }
 
 pub fn Tank.gauge(self) -> Gauge {
-  Gauge { pressure: @pressure, open_vents: @inflows.map(inflow => inflow.cryostat) }
+  Gauge {
+    pressure: @pressure,
+    limit: @rating.limit_bar,
+    open_vents: @inflows.map(inflow => inflow.cryostat),
+  }
 }
 
 pub fn Tank.open_vent(edit self, cryostat: Str, vent: Vent) {
@@ -30,7 +32,7 @@ pub fn Tank.close_vent(edit self, cryostat: Str) {
 // Lets one minute pass, in which gas flows in and some is recovered.
 pub fn Tank.advance(edit self) {
   for edit inflow in @inflows { @pressure += inflow.release() }
-  @pressure -= min(@pressure, @recovery_per_minute)
+  @pressure -= min(@pressure, @rating.recovery_bar_per_minute)
 }
 
 // Returns one minute's share of the gas.

@@ -1,5 +1,5 @@
 // Shares the recovery tank among the cryostats' tasks.
-import ./lab { PositiveBar, Vent }
+import ./lab { Vent }
 import ./logbook { Obstacle }
 import ./plant { Plant }
 import ./tank { Gauge }
@@ -16,22 +16,22 @@ pub type Place { pub readonly cryostat: Text, asked_at: Minutes, rank: Int }
 pub fn Line.new(take ranks: Map<Text, Int>) -> Line { Line { ranks } }
 
 // Opens the vent of a cryostat that's in the line, or returns what it has to wait for.
-pub fn try_open(place: Place, vent: Vent, limit: PositiveBar) -> Obstacle? {
+pub fn try_open(place: Place, vent: Vent) -> Obstacle? {
   if VentLine.ahead_of(place) is some(other) { return :behind(other) }
 
   // The line is only for fairness. Safety rests on the tank's own sensors, and on no other task
   // running between reading them and opening the vent.
   atomic Plant {
-    obstacle = obstacle_to(vent, Plant.gauge(), limit)
+    obstacle = obstacle_to(vent, Plant.gauge())
     if obstacle is none { Plant.open_vent(place.cryostat, vent) }
     obstacle
   }
 }
 
 // All of the gas has to fit now. Nothing is counted on being recovered while the vent is open.
-fn obstacle_to(vent: Vent, gauge: Gauge, limit: PositiveBar) -> Obstacle? {
+fn obstacle_to(vent: Vent, gauge: Gauge) -> Obstacle? {
   if gauge.open_vents.first() is some(other) { return :behind(other) }
-  highest_start = limit - vent.rise_bar
+  highest_start = gauge.limit - vent.rise_bar
   if gauge.pressure > highest_start { :tank_above(highest_start) } else { none }
 }
 

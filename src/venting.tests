@@ -7,8 +7,9 @@ const pair = lab_of([cryostat("a", [stage("base", 4)]), cryostat("b", [stage("ba
 with Plant = Simulator.new(pair), VentLine = Line.new(pair.ranks())
 
 test "a vent may fill the tank exactly to its limit, and no further" {
-  expect obstacle_to(six_bar, Gauge { pressure: 4, open_vents: [] }, 10) is none
-  expect obstacle_to(six_bar, Gauge { pressure: 4.001, open_vents: [] }, 10) == :tank_above(4)
+  expect obstacle_to(six_bar, Gauge { pressure: 4, limit: 10, open_vents: [] }) is none
+  expect obstacle_to(six_bar, Gauge { pressure: 4.001, limit: 10, open_vents: [] })
+    == :tank_above(4)
 }
 
 test "the line goes by who asked first, and then by the declared order" {
@@ -24,9 +25,9 @@ test "the line goes by who asked first, and then by the declared order" {
 test "an open vent holds back even the first in line" {
   Plant.open_vent("b", Vent { rise_bar: 1, minutes: 1 })
   place = VentLine.join("a", 0)
-  expect try_open(place, six_bar, 10) == :behind("b")
+  expect try_open(place, six_bar) == :behind("b")
 
   Plant.close_vent("b")
-  expect try_open(place, six_bar, 10) is none
+  expect try_open(place, six_bar) is none
   expect Plant.gauge().open_vents == ["a"]
 }
