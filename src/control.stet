@@ -11,6 +11,8 @@ import ./venting { Line, VentLine }
 // Returns once every trip has been handled and every cryostat in `started` is cold. `on_entry` gets
 // each step as it happens.
 pub fn run(lab: Lab, started: [Cryostat], on_entry: fn(Entry)) {
+  claim never uses Plant.open_vent except [venting.try_open]
+
   with Turns = Roster.new(), Logbook = Inbox.new(lab.ranks()), VentLine = Line.new(lab.ranks()) {
     turns.run(
       lab.compressors.size + started.size,

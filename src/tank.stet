@@ -10,9 +10,21 @@ pub type Tank { rating: TankRating, pressure: Pressure, inflows: List<Inflow> = 
 // An open vent, and the part of its gas that's still to come.
 type Inflow { cryostat: Text, gas_left: Pressure, minutes_left: Minutes }
 
-pub fn Tank.new(rating: TankRating) -> Tank { Tank { rating, pressure: rating.start_bar } }
+// The pressure if all the gas that's still to come arrived, and none were recovered. Only opening a
+// vent raises this, so a vent that fits when it opens can't overfill the tank later.
+spec fn Tank.peak(self) -> Bar { @pressure + @inflows.sum(inflow => inflow.gas_left) }
+
+pub fn Tank.new(rating: TankRating) -> Tank {
+  claim result.rating == rating and result.peak() <= rating.limit_bar
+
+  Tank { rating, pressure: rating.start_bar }
+}
 
 pub fn Tank.gauge(self) -> Gauge {
+  claim result.limit == @rating.limit_bar and result.open_vents.size == @inflows.size
+  claim result.pressure == @pressure <= @peak()
+  claim if result.open_vents.is_empty() { result.pressure == @peak() }
+
   Gauge {
     pressure: @pressure,
     limit: @rating.limit_bar,
@@ -21,16 +33,23 @@ pub fn Tank.gauge(self) -> Gauge {
 }
 
 pub fn Tank.open_vent(edit self, cryostat: Str, vent: Vent) {
+  claim @peak() == (old self).peak() + vent.rise_bar
+  claim @inflows.size == (old @inflows).size + 1
+
   @inflows.push(Inflow { cryostat, gas_left: vent.rise_bar, minutes_left: vent.minutes })
 }
 
 // Any gas that hasn't flowed yet stays in the cryostat.
 pub fn Tank.close_vent(edit self, cryostat: Str) {
+  claim @peak() <= (old self).peak()
+
   @inflows.retain(inflow => inflow.cryostat != cryostat)
 }
 
 // Lets one minute pass, in which gas flows in and some is recovered.
 pub fn Tank.advance(edit self) {
+  claim @peak() <= (old self).peak()
+
   for edit inflow in @inflows { @pressure += inflow.release() }
   @pressure -= min(@pressure, @rating.recovery_bar_per_minute)
 }

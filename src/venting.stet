@@ -17,6 +17,18 @@ pub fn Line.new(take ranks: Map<Text, Int>) -> Line { Line { ranks } }
 
 // Opens the vent of a cryostat that's in the line, or returns what it has to wait for.
 pub fn try_open(place: Place, vent: Vent) -> Obstacle? {
+  claim before Plant.open_vent(_, opened) {
+    last Plant.gauge returned gauge and is_safe_to_open(opened, gauge)
+  }
+
+  claim before Plant.open_vent(name, opened) { name == place.cryostat and opened == vent }
+  claim Plant.open_vent.calls.size == if result is none { 1 } else { 0 }
+
+  // The first in line is never held back without cause.
+  claim after VentLine.ahead_of(_) returned none {
+    any Plant.gauge returned gauge { (result is none) == is_safe_to_open(vent, gauge) }
+  }
+
   if VentLine.ahead_of(place) is some(other) { return :behind(other) }
 
   // The line is only for fairness. Safety rests on the tank's own sensors, and on no other task
@@ -26,6 +38,10 @@ pub fn try_open(place: Place, vent: Vent) -> Obstacle? {
     if obstacle is none { Plant.open_vent(place.cryostat, vent) }
     obstacle
   }
+}
+
+spec fn is_safe_to_open(vent: Vent, gauge: Gauge) -> Bool {
+  gauge.open_vents.size == 0 and gauge.pressure + vent.rise_bar <= gauge.limit
 }
 
 // All of the gas has to fit now. Nothing is counted on being recovered while the vent is open.
