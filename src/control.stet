@@ -12,6 +12,8 @@ import ./venting { Line, VentLine }
 // each step as it happens.
 pub fn run(lab: Lab, started: [Cryostat], on_entry: fn(Entry)) {
   claim never uses Plant.open_vent except [venting.try_open]
+  claim never uses Plant.restart except [supervisor.handle_trip]
+  claim never uses Plant.cool_to except [sequence.run_stages]
 
   with Turns = Roster.new(), Logbook = Inbox.new(lab.ranks()), VentLine = Line.new(lab.ranks()) {
     turns.run(

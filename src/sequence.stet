@@ -35,6 +35,25 @@ fn stay_cold(cryostat: Cryostat) {
 }
 
 fn run_stages(cryostat: Cryostat) {
+  // Each earlier set-point has since been confirmed by this cryostat's own sensor.
+  claim before Plant.cool_to(name, _, _) {
+    name == cryostat.name
+      and after Plant.cool_to(_, set_point, _) returned _ {
+        any Plant.temperature(sensed) returned reading { sensed == name and reading <= set_point }
+      }
+  }
+
+  // No stage is skipped, and the last one is confirmed too.
+  claim if succeeds {
+    Plant.cool_to.calls.map(call => call.args.kelvin) == cryostat.stages.map(stage => stage.kelvin)
+  }
+
+  claim if succeeds {
+    after Plant.cool_to(name, set_point, _) returned _ {
+      any Plant.temperature(sensed) returned reading { sensed == name and reading <= set_point }
+    }
+  }
+
   for stage in cryostat.stages {
     reach_set_point(cryostat, stage)
     hold(cryostat, stage)

@@ -14,6 +14,14 @@ pub fn run(compressor: Compressor, cryostats: [Cryostat]) {
 }
 
 fn handle_trip(compressor: Compressor, cryostats: [Cryostat]) {
+  claim before Plant.restart(restarted) {
+    restarted == compressor.name
+      and Plant.warm_up.calls.map(call => call.args.cryostat)
+        == cryostats.filter(fed => fed.compressor == compressor.name).map(fed => fed.name)
+  }
+
+  claim Plant.restart.calls.size == 1
+
   note(compressor.name, :tripped)
   for cryostat in cryostats {
     if cryostat.compressor != compressor.name { continue }
