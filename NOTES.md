@@ -28,3 +28,7 @@
   lose their places in the line for the tank.
 - A compressor restarts `restart_minutes` after its trip, without waiting for its dependents to warm.
 - A trip that's asked for while its compressor is stopped, or in the minute of its restart, is refused.
+- The run goes on until the last trip has been handled, even if every cryostat is cold before it.
+- A sensor confirms a set-point when it reads that or colder. The simulated sensors have no noise.
+- A lab is refused if a vent wouldn't fit in the empty tank, if the tank starts over its limit, if two
+  pieces of equipment share a name, or if a field is unknown.
