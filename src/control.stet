@@ -15,6 +15,9 @@ pub fn run(lab: Lab, started: [Cryostat], on_entry: fn(Entry)) {
   claim never uses Plant.restart except [supervisor.handle_trip]
   claim never uses Plant.cool_to except [sequence.run_stages]
 
+  // A trip goes through all of the lab's cryostats, and not just those that were started.
+  claim before supervisor.handle_trip(_, cryostats) { cryostats == lab.cryostats }
+
   with Turns = Roster.new(), Logbook = Inbox.new(lab.ranks()), VentLine = Line.new(lab.ranks()) {
     turns.run(
       lab.compressors.size + started.size,

@@ -128,6 +128,14 @@ test "a cooldown starts over once it's warm and its compressor is running"
     """
 }
 
+test "a compressor that restarts at once still warms its dependents first"
+    with Plant = Simulator.new(mid_vent, [Trip { compressor: "south", minute: 1 }]) {
+  log = log_of(mid_vent)
+  expect log.contains("0h01m  south  warm-up command sent to d\n0h01m  south  restarted\n")
+  expect log.contains("0h02m  d  warm-up: done")
+  expect before Plant.restart(_) { Plant.warm_up(cryostat: "d") called }
+}
+
 test "a dependent that wasn't started is warmed too, and never cooled"
     with Plant = Simulator.new(mid_vent, north_trips([1])) {
   run(mid_vent, mid_vent.select(["a"]), _ => {})

@@ -56,3 +56,10 @@ test "the example's summary follows its log" with scenarios {
       """
   })
 }
+
+test "the lab's file has to be named" with scenarios {
+  with_tool(() => {
+    expect run_command("").exit_code == 2
+    expect run_command("--help").stdout.starts_with("usage: cooldown")
+  })
+}

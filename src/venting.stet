@@ -21,6 +21,7 @@ pub fn try_open(place: Place, vent: Vent) -> Obstacle? {
     last Plant.gauge returned gauge and is_safe_to_open(opened, gauge)
   }
 
+  claim never uses tasks  // It can't wait, so that reading isn't stale.
   claim before Plant.open_vent(name, opened) { name == place.cryostat and opened == vent }
   claim Plant.open_vent.calls.size == if result is none { 1 } else { 0 }
 
