@@ -128,6 +128,20 @@ test "a cooldown starts over once it's warm and its compressor is running"
     """
 }
 
+// At minute 2 both are at 195 K. A minute later, a is a thousandth of a kelvin short of 295 K.
+const two_rates = lab_of([
+  Cryostat { ..cryostat("a", [stage("base", 195)], "south"), warm_kelvin_per_minute: 99.999 },
+  Cryostat { ..cryostat("b", [stage("base", 195)], "south"), warm_kelvin_per_minute: 25 },
+])
+
+test "each cryostat warms at its own rate, and all the way to room temperature"
+    with Plant = Simulator.new(two_rates, [Trip { compressor: "south", minute: 2 }]) {
+  expect log_of(two_rates).lines().filter(line => line.contains("done")).join("\n") == """
+    0h04m  a  warm-up: done, starting from the first stage
+    0h06m  b  warm-up: done, starting from the first stage
+    """
+}
+
 test "a compressor that restarts at once still warms its dependents first"
     with Plant = Simulator.new(mid_vent, [Trip { compressor: "south", minute: 1 }]) {
   log = log_of(mid_vent)

@@ -1,12 +1,18 @@
 // Generated labs. Their numbers are few and small, so that vents and trips often coincide.
-import ./lab { Lab, Stage, TankRating, Vent }
+import ./lab { Compressor, Cryostat, Lab, Stage, TankRating, Vent }
 import ./plant { Trip }
-import ./samples { cryostat, lab_of, stage }
 import ./units { Bar, Kelvin }
 
-pub data Drawn { start_bar: UpToTen, cryostats: DrawnCryostats, trips: DrawnTrips }
+pub data Drawn {
+  tank: DrawnTank,
+  north_restart: UpToFive,
+  south_restart: UpToFive,
+  cryostats: DrawnCryostats,
+  trips: DrawnTrips,
+}
 
 type UpToThree = Int where 0 <= it <= 3
+type UpToFive = Int where 0 <= it <= 5
 type UpToTen = Int where 0 <= it <= 10
 type OneToThree = Int where 1 <= it <= 3
 type OneToTen = Int where 1 <= it <= 10
@@ -14,27 +20,59 @@ type DrawnCryostats = List<DrawnCryostat> where 1 <= it.size <= 4
 type DrawnStages = List<DrawnStage> where 1 <= it.size <= 3
 type DrawnTrips = List<DrawnTrip> where it.size <= 3
 
-data DrawnCryostat { is_on_south: Bool, is_left_out: Bool, stages: DrawnStages }
-data DrawnStage { drop: UpToThree, hold: UpToThree, vent: DrawnVent? }
-data DrawnVent { rise_bar: OneToTen, minutes: OneToThree }
+data DrawnTank { start_bar: UpToTen, limit_extra: Fraction, recovery: Recovery }
+data DrawnCryostat { is_on_south: Bool, is_left_out: Bool, warm_rate: Rate, stages: DrawnStages }
+data DrawnStage { drop: UpToThree, extra: Fraction, rate: Rate, hold: UpToThree, vent: DrawnVent? }
+data DrawnVent { rise_bar: OneToTen, less: Fraction, minutes: OneToThree }
 
 // `gap` counts from the first minute in which that compressor can trip.
 data DrawnTrip { is_on_south: Bool, gap: UpToTen }
+
+// Stages are about 60 K apart, so the rates near 60 often leave a sensor just short of its target.
+table Rate   | per_minute: Kelvin {
+  fast       | 100
+  even       | 60
+  hair_short | 59.999
+  half_short | 59.5
+  slow       | 30
+}
+
+table Recovery | per_minute: Bar {
+  brisk        | 1.5
+  even         | 1
+  hair_short   | 0.999
+}
+
+// A part of a kelvin or of a bar.
+table Fraction | thousandths: Int {
+  nothing      | 0
+  hair         | 1
+  half         | 500
+}
 
 // The declared order isn't the alphabet's.
 const names: List<Text> = ["c", "a", "d", "b"]
 
 pub fn Drawn.lab(self) -> Lab {
   Lab {
-    ..lab_of(List.filled_by(@cryostats.size, index => {
-      drawn = @cryostats[index]
-      cryostat(names[index], stages_of(drawn), compressor_name(drawn.is_on_south))
-    })),
     tank: TankRating {
-      limit_bar: 10,
-      start_bar: Bar.units(@start_bar * 1000),
-      recovery_bar_per_minute: 1.5,
+      limit_bar: Bar.units(10_000 + @tank.limit_extra.thousandths),
+      start_bar: Bar.units(@tank.start_bar * 1000),
+      recovery_bar_per_minute: @tank.recovery.per_minute,
     },
+    compressors: [
+      Compressor { name: "north", restart_minutes: @north_restart },
+      Compressor { name: "south", restart_minutes: @south_restart },
+    ],
+    cryostats: List.filled_by(@cryostats.size, index => {
+      drawn = @cryostats[index]
+      Cryostat {
+        name: names[index],
+        compressor: compressor_name(drawn.is_on_south),
+        warm_kelvin_per_minute: drawn.warm_rate.per_minute,
+        stages: stages_of(drawn),
+      }
+    }),
   }
 }
 
@@ -67,11 +105,19 @@ fn compressor_name(is_on_south: Bool) -> Text {
 }
 
 fn stages_of(drawn: DrawnCryostat) -> List<Stage> {
-  var kelvin = 295
-  drawn.stages.map(step => {
-    kelvin = max(kelvin - 60 * step.drop, 4)
-    vent =
-      step.vent.map(gas => Vent { rise_bar: Bar.units(gas.rise_bar * 1000), minutes: gas.minutes })
-    stage("to {kelvin}", Kelvin.units(kelvin * 1000), step.hold, vent)
+  var kelvin: Kelvin = 295
+  List.filled_by(drawn.stages.size, index => {
+    step = drawn.stages[index]
+    kelvin = max(kelvin - Kelvin.units(60_000 * step.drop + step.extra.thousandths), 4)
+    Stage {
+      name: "stage {index + 1}",
+      kelvin,
+      kelvin_per_minute: step.rate.per_minute,
+      hold_minutes: step.hold,
+      vent: step.vent.map(gas => Vent {
+        rise_bar: Bar.units(gas.rise_bar * 1000 - gas.less.thousandths),
+        minutes: gas.minutes,
+      }),
+    }
   })
 }
