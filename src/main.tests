@@ -1,5 +1,8 @@
 // These tests run the real main on a simulated machine.
+import json
 import server/scenarios { CommandResult, run_command }
+import ./drawn { Drawn }
+import ./model
 
 const example: Str = embed "../examples/lab.json"
 
@@ -54,6 +57,21 @@ test "the example's summary follows its log" with scenarios {
         condense: 1h14m from 3h30m, for the tank to fall to 5 bar
 
       """
+  })
+}
+
+test "any lab, given as a file and a command line, gets the model's summary" (drawn: Drawn)
+    with scenarios {
+  described = drawn.lab()
+  planned = drawn.planned_trips()
+  started = drawn.started()
+  options = planned.map(trip => "--trip {trip.compressor}@{trip.minute}m")
+  cooled = described.cryostats.filter(one => started.is_empty() or started.has(one.name))
+  scenarios.run(main, autostart: false, files: [("lab.json", json.encode(described))], () => {
+    outcome = run_command((["lab.json"] + started + options).join(" "))
+    expect outcome.exit_code == 0 and outcome.stderr == ""
+    expect outcome.stdout.cut_text("\n\n").1
+      == model.summary(described, cooled, planned).join("\n") + "\n"
   })
 }
 

@@ -4,7 +4,10 @@ import ./lab { Cryostat, Lab }
 import ./plant { Trip }
 import ./units { Bar, Kelvin }
 
-pub data Timing { cryostat: Text, start: Int, end: Int = 0, waited: Int = 0 }
+type Timing { cryostat: Text, start: Int, end: Int = 0, waited: List<IdleMinute> = [] }
+
+// One minute that a cryostat spent waiting.
+type IdleMinute { minute: Int, stage: Text, reason: Text }
 
 type Activity =
   | cooling
@@ -23,8 +26,13 @@ type Unit {
   activity: Activity = :cooling,
 }
 
+// The lines that the program should print after its log.
+pub fn summary(lab: Lab, started: [Cryostat], trips: [Trip]) -> List<Text> {
+  timings(lab, started, trips).flat_map(timing => timing.lines())
+}
+
 // Returns each cooldown, in the order they began.
-pub fn timings(lab: Lab, started: [Cryostat], trips: [Trip]) -> List<Timing> {
+fn timings(lab: Lab, started: [Cryostat], trips: [Trip]) -> List<Timing> {
   var units =
     List.filled_by(started.size, index => Unit { cryostat: started[index], timing: index })
   var found = started.map(cryostat => Timing { cryostat: cryostat.name, start: 0 })
@@ -46,11 +54,11 @@ pub fn timings(lab: Lab, started: [Cryostat], trips: [Trip]) -> List<Timing> {
     }
 
     open_next_vent(edit units, lab.tank.limit_bar - pressure, now)
-    for edit unit in units {
-      if unit.activity is :queued(_) | :warming { found[unit.timing].waited += 1 }
-      pressure += unit.pass_minute(now)
+    for index, unit in units {
+      if idle_minute(lab, units, index, now) is some(idle) { found[unit.timing].waited.push(idle) }
     }
 
+    for edit unit in units { pressure += unit.pass_minute(now) }
     pressure = max(pressure - lab.tank.recovery_bar_per_minute, 0)
     now += 1
   }
@@ -102,6 +110,45 @@ fn open_next_vent(edit units: [Unit], room: Bar, now: Int) {
   }
 }
 
+// Why the unit at `index` spends this minute waiting, if it does.
+fn idle_minute(lab: Lab, units: [Unit], index: Int, now: Int) -> IdleMinute? {
+  unit = units[index]
+  if unit.activity is :warming {
+    reason = if unit.kelvin == 295 {
+      "{unit.cryostat.compressor} to restart"
+    } else {
+      "room temperature after {unit.cryostat.compressor} tripped"
+    }
+
+    return IdleMinute { minute: now, stage: "warm-up", reason }
+  }
+
+  :queued(since) = unit.activity else return none
+  stage = unit.cryostat.stages[unit.stage]
+  vent = stage.vent else panic("it's queued for a vent")
+  reason = if just_ahead(units, index, since) is some(name) {
+    "{name} to finish its vent"
+  } else {
+    "the tank to fall to {(lab.tank.limit_bar - vent.rise_bar).text().without_trailing_zeros()} bar"
+  }
+
+  IdleMinute { minute: now, stage: stage.name, reason }
+}
+
+// Whoever vents last before the unit at `index`, which has been queued since that minute.
+fn just_ahead(units: [Unit], index: Int, since: Int) -> Text? {
+  var ahead: Text? = units.first_where(unit => unit.activity is :venting(_, _))?.cryostat.name
+  for minute in 0..=since {
+    for at, unit in units {
+      if unit.activity != :queued(minute) { continue }
+      if at == index { return ahead }
+      ahead = unit.cryostat.name
+    }
+  }
+
+  panic("it's in the line")
+}
+
 // Returns the gas that it sent to the tank.
 fn Unit.pass_minute(edit self, now: Int) -> Bar {
   stage = @cryostat.stages[@stage]
@@ -118,3 +165,30 @@ fn Unit.pass_minute(edit self, now: Int) -> Bar {
 
   0
 }
+
+fn Timing.lines(self) -> List<Text> {
+  waiting = if @waited.is_empty() {
+    "never waited"
+  } else {
+    "waited for {time(@waited.size)} of that"
+  }
+
+  var lines: List<Text> = [
+    "{@cryostat} took {time(@end - @start)}, from {time(@start)} to {time(@end)}, and {waiting}",
+  ]
+
+  // A wait is an unbroken run of minutes with the same stage and reason.
+  var length = 0
+  for at, idle in @waited {
+    length += 1
+    if @waited.get(at + 1) == IdleMinute { ..idle, minute: idle.minute + 1 } { continue }
+    lines.push(
+      "  {idle.stage}: {time(length)} from {time(idle.minute + 1 - length)}, for {idle.reason}"
+    )
+    length = 0
+  }
+
+  lines
+}
+
+fn time(minutes: Int) -> Text { "{minutes / 60}h{(minutes % 60).zero_pad(2)}m" }

@@ -1,8 +1,10 @@
 import ./control
 import ./drawn { Drawn }
+import ./lab { Stage, Vent }
 import ./logbook { Event }
-import ./model { Timing }
-import ./plant { Plant, Simulator }
+import ./model
+import ./plant { Plant, Simulator, Trip }
+import ./samples { cryostat, lab_of, stage }
 
 fn summary_of(entries: [(Minutes, Str, Event)]) -> Text {
   var summary = Summary.new()
@@ -45,19 +47,32 @@ test "a trip after the end makes a second cooldown, and the time spent cold is i
     """
 }
 
-test "the times agree with a plain model, in any order of tasks" (drawn: Drawn)
+test "every time and wait agrees with a plain model, in any order of tasks" (drawn: Drawn)
     with Plant = Simulator.new(drawn.lab(), drawn.planned_trips()) {
   lab = drawn.lab()
   started = lab.select(drawn.started())
   var summary = Summary.new()
   simulate(() => control.run(lab, started, entry => summary.add(entry)))
+  expect summary.lines() == model.summary(lab, started, drawn.planned_trips())
+}
 
-  timings = summary.cooldowns.map(cooldown => Timing {
-    cryostat: cooldown.cryostat,
-    start: cooldown.start,
-    end: cooldown.last_entry,
-    waited: cooldown.waits.sum(wait => wait.minutes()),
-  })
+// Generated labs seldom have more than three cryostats in line. Here all six ask at minute 1.
+const crowded = lab_of(List.filled_by(6, index => {
+  vent = Vent { rise_bar: 6, minutes: 2 }
+  stages: List<Stage> = [
+    stage("first", 195, vent: vent),
+    stage("second", 95),
+    stage("last", 4, 1, vent),
+  ]
+  cryostat("c{6 - index}", stages, if index % 2 == 0 { "north" } else { "south" })
+}))
 
-  expect timings == model.timings(lab, started, drawn.planned_trips())
+test "a long line for the tank agrees with the model, whenever a trip thins it out" {
+  trips = [Trip { compressor: each("north", "south"), minute: each(0..40) }]
+  var summary = Summary.new()
+  with Plant = Simulator.new(crowded, trips) {
+    control.run(crowded, crowded.cryostats, entry => summary.add(entry))
+  }
+
+  expect summary.lines() == model.summary(crowded, crowded.cryostats, trips)
 }
