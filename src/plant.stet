@@ -1,8 +1,10 @@
 // The simulated hardware. It obeys every command, safe or not: keeping the lab's rules is the
 // controller's job, and a test couldn't tell if the hardware kept them for it.
+part tank_safety
+
 import ./lab { Lab, PositiveKelvin, Vent }
 import ./tank { Gauge, Tank }
-import ./units { Kelvin, Minutes, room_temperature }
+import ./units { Bar, Kelvin, Minutes, room_temperature }
 
 pub shared port Plant = Simulator {
   now,
@@ -28,6 +30,12 @@ pub type Simulator {
   compressors: Map<Text, Motor>,
   tank: Tank,
 }
+  // Only opening a vent can make the tank unsafe. `motor` and `ramp` lend other fields.
+  claim every method except [open_vent, motor, ramp] {
+    every limit: Bar {
+      if (old @tank).is_safe_under(limit) { @tank.is_safe_under(limit) }
+    }
+  }
 
 // A cryostat's temperature moves toward its target at a steady rate.
 type Ramp {

@@ -14,8 +14,13 @@ type Inflow { cryostat: Text, gas_left: Pressure, minutes_left: Minutes }
 // vent raises this, so a vent that fits when it opens can't overfill the tank later.
 spec fn Tank.peak(self) -> Bar { @pressure + @inflows.sum(inflow => inflow.gas_left) }
 
+// At most one vent is open, and the rest of its gas would fit even if none were recovered.
+pub spec fn Tank.is_safe_under(self, limit: Bar) -> Bool {
+  @rating.limit_bar == limit and @inflows.size <= 1 and @peak() <= limit
+}
+
 pub fn Tank.new(rating: TankRating) -> Tank {
-  claim result.rating == rating and result.peak() <= rating.limit_bar
+  claim result.rating == rating and result.is_safe_under(rating.limit_bar)
 
   Tank { rating, pressure: rating.start_bar }
 }

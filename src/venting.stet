@@ -15,13 +15,15 @@ pub type Place { pub readonly cryostat: Text, asked_at: Minutes, rank: Int }
 
 pub fn Line.new(take ranks: Map<Text, Int>) -> Line { Line { ranks } }
 
-// Opens the vent of a cryostat that's in the line, or returns what it has to wait for.
-pub fn try_open(place: Place, vent: Vent) -> Obstacle? {
+// Opens the vent of a cryostat that's in the line, or returns what it has to wait for. Neither of
+// the ports that it may use can wait, so its reading of the gauge isn't stale.
+pub fn try_open(place: Place, vent: Vent) -> Obstacle? uses VentLine, Plant {
   claim before Plant.open_vent(_, opened) {
     last Plant.gauge returned gauge and is_safe_to_open(opened, gauge)
   }
 
-  claim never uses tasks  // It can't wait, so that reading isn't stale.
+  claim never uses tasks
+  claim never uses Plant except [Plant.gauge, Plant.open_vent]
   claim before Plant.open_vent(name, opened) { name == place.cryostat and opened == vent }
   claim Plant.open_vent.calls.size == if result is none { 1 } else { 0 }
 
