@@ -36,6 +36,10 @@ pub type Simulator {
       if (old @tank).is_safe_under(limit) { @tank.is_safe_under(limit) }
     }
   }
+  // A vent opens and closes only when it's told to.
+  claim every method except [open_vent, close_vent, motor, ramp] {
+    @tank.open_vents() == (old @tank).open_vents()
+  }
 
 // A cryostat's temperature moves toward its target at a steady rate.
 type Ramp {
@@ -95,9 +99,17 @@ fn Simulator.is_warming(self, cryostat: Str) -> Bool { @ramp(cryostat).is_warmin
 
 fn Simulator.gauge(self) -> Gauge { @tank.gauge() }
 
-fn Simulator.open_vent(edit self, cryostat: Str, vent: Vent) { @tank.open_vent(cryostat, vent) }
+fn Simulator.open_vent(edit self, cryostat: Str, vent: Vent) {
+  claim @tank.open_vents() == (old @tank).open_vents() + [cryostat]
 
-fn Simulator.close_vent(edit self, cryostat: Str) { @tank.close_vent(cryostat) }
+  @tank.open_vent(cryostat, vent)
+}
+
+fn Simulator.close_vent(edit self, cryostat: Str) {
+  claim @tank.open_vents() == (old @tank).open_vents().filter(name => name != cryostat)
+
+  @tank.close_vent(cryostat)
+}
 
 fn Simulator.is_running(self, compressor: Str) -> Bool { @motor(compressor).is_running }
 

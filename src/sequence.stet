@@ -81,6 +81,24 @@ fn hold(cryostat: Cryostat, stage: Stage) {
 }
 
 fn run_vent(cryostat: Cryostat, stage: Stage, vent: Vent) {
+  // A cryostat opens only its own vent, and closes only the one that it has just opened.
+  claim before Plant.open_vent(name, opened) {
+    opened == vent
+      and not Plant.open_vent called
+      and any VentLine.join(asker, _) returned joined {
+        asker == cryostat.name and name == joined.cryostat
+      }
+  }
+
+  claim before Plant.close_vent(name) {
+    name == cryostat.name and Plant.open_vent called and not Plant.close_vent called
+  }
+
+  // Even after a trip, it leaves neither its vent open nor its place in the line taken.
+  claim after Plant.open_vent(_, _) returned _ { Plant.close_vent called }
+  claim after VentLine.join(_, _) returned joined { VentLine.leave(joined) called }
+  claim if succeeds { Plant.open_vent called }
+
   place = VentLine.join(cryostat.name, Plant.now())
   with_cleanup(
     () => VentLine.leave(place),

@@ -14,6 +14,8 @@ type Inflow { cryostat: Text, gas_left: Pressure, minutes_left: Minutes }
 // vent raises this, so a vent that fits when it opens can't overfill the tank later.
 spec fn Tank.peak(self) -> Bar { @pressure + @inflows.sum(inflow => inflow.gas_left) }
 
+pub spec fn Tank.open_vents(self) -> [Text] { @inflows.map(inflow => inflow.cryostat) }
+
 // At most one vent is open, and the rest of its gas would fit even if none were recovered.
 pub spec fn Tank.is_safe_under(self, limit: Bar) -> Bool {
   @rating.limit_bar == limit and @inflows.size <= 1 and @peak() <= limit
@@ -26,7 +28,7 @@ pub fn Tank.new(rating: TankRating) -> Tank {
 }
 
 pub fn Tank.gauge(self) -> Gauge {
-  claim result.limit == @rating.limit_bar and result.open_vents.size == @inflows.size
+  claim result.limit == @rating.limit_bar and result.open_vents == @open_vents()
   claim result.pressure == @pressure <= @peak()
   claim if result.open_vents.is_empty() { result.pressure == @peak() }
 
@@ -40,6 +42,7 @@ pub fn Tank.gauge(self) -> Gauge {
 pub fn Tank.open_vent(edit self, cryostat: Str, vent: Vent) {
   claim @peak() == (old self).peak() + vent.rise_bar
   claim @inflows.size == (old @inflows).size + 1
+  claim @open_vents() == (old self).open_vents() + [cryostat]
 
   @inflows.push(Inflow { cryostat, gas_left: vent.rise_bar, minutes_left: vent.minutes })
 }
@@ -48,12 +51,17 @@ pub fn Tank.open_vent(edit self, cryostat: Str, vent: Vent) {
 pub fn Tank.close_vent(edit self, cryostat: Str) {
   claim @peak() <= (old self).peak()
 
+  // It closes that cryostat's vent, and leaves any other as it was.
+  claim @inflows == (old @inflows).filter(inflow => inflow.cryostat != cryostat)
+  claim @pressure == old @pressure
+
   @inflows.retain(inflow => inflow.cryostat != cryostat)
 }
 
 // Lets one minute pass, in which gas flows in and some is recovered.
 pub fn Tank.advance(edit self) {
   claim @peak() <= (old self).peak()
+  claim @open_vents() == (old self).open_vents()
 
   for edit inflow in @inflows { @pressure += inflow.release() }
   @pressure -= min(@pressure, @rating.recovery_bar_per_minute)

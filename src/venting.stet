@@ -55,6 +55,8 @@ fn obstacle_to(vent: Vent, gauge: Gauge) -> Obstacle? {
 }
 
 fn Line.join(edit self, cryostat: Str, asked_at: Minutes) -> Place {
+  claim result.cryostat == cryostat and result.asked_at == asked_at
+
   rank = @ranks.get(cryostat) else panic("the cryostat is one of the lab's")
   place = Place { cryostat, asked_at, rank }
   @places.insert(@count_ahead(place), place)
