@@ -14,7 +14,9 @@ pub fn run(lab: Lab, started: [Cryostat], on_entry: fn(Entry)) {
   claim never uses Plant.open_vent except [venting.try_open]
   claim never uses venting.try_open except [sequence.run_vent]
   claim never uses Plant.close_vent except [sequence.run_vent]
+  claim never uses Plant.warm_up except [supervisor.handle_trip]
   claim never uses Plant.restart except [supervisor.handle_trip]
+  claim never uses supervisor.handle_trip except [supervisor.run]
   claim never uses Plant.cool_to except [sequence.run_stages]
 
   // A trip goes through all of the lab's cryostats, and not just those that were started.

@@ -6,6 +6,14 @@ import ./turns
 
 // `cryostats` is all of the lab's, in their declared order, whether or not they were started.
 pub fn run(compressor: Compressor, cryostats: [Cryostat]) {
+  // It handles a trip when, and only when, it finds its own compressor stopped.
+  claim before Plant.is_running(name) { name == compressor.name }
+  claim before handle_trip(tripped, _) {
+    tripped == compressor and last Plant.is_running returned false
+  }
+
+  claim after Plant.is_running(_) returned false { handle_trip called }
+
   loop {
     if not Plant.is_running(compressor.name) { handle_trip(compressor, cryostats) }
     if not Plant.has_trips_ahead(compressor.name) { return }
@@ -21,6 +29,17 @@ fn handle_trip(compressor: Compressor, cryostats: [Cryostat]) {
   }
 
   claim Plant.restart.calls.size == 1
+
+  // Each is told to warm at its own rate.
+  claim Plant.warm_up.calls.map(call => call.args.per_minute)
+    == cryostats
+      .filter(fed => fed.compressor == compressor.name)
+      .map(fed => fed.warm_kelvin_per_minute)
+
+  // The commands all go out at once, and the restart comes `restart_minutes` later.
+  claim before Plant.warm_up(_, _) { not turns.wait_for called and not Plant.restart called }
+  claim before turns.wait_for(phase) { phase is :trips }
+  claim before Plant.restart(_) { turns.wait_for.calls.size == compressor.restart_minutes }
 
   note(compressor.name, :tripped)
   for cryostat in cryostats {
