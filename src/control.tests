@@ -185,6 +185,11 @@ fn is_confirmed(name: Str) -> Bool {
   sensed.start_index > set_point.start_index and reading <= set_point.args.kelvin
 }
 
+// Whether the cryostat has had a warm-up command, and its compressor hasn't restarted since.
+fn is_awaiting_restart(lab: Lab, name: Str) -> Bool {
+  lab.compressors.any(compressor => warmed_since_restart(lab, compressor.name).has(name))
+}
+
 test "the rules hold in any lab, with any trips and any order of tasks" (drawn: Drawn)
     with Plant = Simulator.new(drawn.lab(), drawn.planned_trips()) {
   lab = drawn.lab()
@@ -193,7 +198,11 @@ test "the rules hold in any lab, with any trips and any order of tasks" (drawn: 
 
   expect Plant.restart.calls.size == drawn.trips.size
   expect before Plant.restart(name) { warmed_since_restart(lab, name) == dependents(lab, name) }
-  expect before Plant.cool_to(name, _, _) { is_confirmed(name) }
+  expect before Plant.cool_to(name, _, _) {
+    is_confirmed(name) and not is_awaiting_restart(lab, name)
+  }
+
+  expect before Plant.open_vent(name, _) { not is_awaiting_restart(lab, name) }
   expect started.all(cooled => Plant.temperature(cooled.name) == cooled.stages.last()?.kelvin)
   expect Plant.gauge().open_vents.is_empty()
 }

@@ -40,6 +40,17 @@ pub type Simulator {
   claim every method except [open_vent, close_vent, motor, ramp] {
     @tank.open_vents() == (old @tank).open_vents()
   }
+  // Only a set-point ends a warm-up, and only a restart starts a compressor.
+  claim every method except [cool_to, motor, ramp] {
+    every name: Text {
+      if (old self).has_warm_up(name) { @has_warm_up(name) }
+    }
+  }
+  claim every method except [restart, motor, ramp] {
+    every name: Text {
+      if (old self).is_stopped(name) { @is_stopped(name) }
+    }
+  }
 
 // A cryostat's temperature moves toward its target at a steady rate.
 type Ramp {
@@ -50,6 +61,14 @@ type Ramp {
 }
 
 type Motor { is_running: Bool = true, trips_ahead: Set<Minutes> = Set() }
+
+spec fn Simulator.has_warm_up(self, cryostat: Str) -> Bool {
+  @cryostats.get(cryostat) is some(ramp) and ramp.is_warming
+}
+
+spec fn Simulator.is_stopped(self, compressor: Str) -> Bool {
+  @compressors.get(compressor) is some(motor) and not motor.is_running
+}
 
 pub fn Simulator.new(lab: Lab, trips: [Trip] = []) -> Simulator {
   var simulator = Simulator {
@@ -85,17 +104,27 @@ fn Simulator.trip_compressors(edit self) {
 fn Simulator.temperature(self, cryostat: Str) -> Kelvin { @ramp(cryostat).kelvin }
 
 fn Simulator.cool_to(edit self, cryostat: Str, kelvin: PositiveKelvin, per_minute: PositiveKelvin) {
+  claim every name: Text {
+    name == cryostat or @has_warm_up(name) == (old self).has_warm_up(name)
+  }
+
   edit ramp = @ramp(cryostat)
   ramp = Ramp { ..ramp, target: kelvin, per_minute, is_warming: false }
 }
 
 fn Simulator.warm_up(edit self, cryostat: Str, per_minute: PositiveKelvin) {
+  claim @has_warm_up(cryostat)
+
   edit ramp = @ramp(cryostat)
   ramp = Ramp { ..ramp, target: room_temperature, per_minute, is_warming: true }
 }
 
 // True from a warm-up command until the next set-point, even at room temperature.
-fn Simulator.is_warming(self, cryostat: Str) -> Bool { @ramp(cryostat).is_warming }
+fn Simulator.is_warming(self, cryostat: Str) -> Bool {
+  claim result == @has_warm_up(cryostat)
+
+  @ramp(cryostat).is_warming
+}
 
 fn Simulator.gauge(self) -> Gauge { @tank.gauge() }
 
@@ -111,14 +140,24 @@ fn Simulator.close_vent(edit self, cryostat: Str) {
   @tank.close_vent(cryostat)
 }
 
-fn Simulator.is_running(self, compressor: Str) -> Bool { @motor(compressor).is_running }
+fn Simulator.is_running(self, compressor: Str) -> Bool {
+  claim result == not @is_stopped(compressor)
+
+  @motor(compressor).is_running
+}
 
 // This only tells a task when there's nothing left to watch for.
 fn Simulator.has_trips_ahead(self, compressor: Str) -> Bool {
   not @motor(compressor).trips_ahead.is_empty()
 }
 
-fn Simulator.restart(edit self, compressor: Str) { @motor(compressor).is_running = true }
+fn Simulator.restart(edit self, compressor: Str) {
+  claim every name: Text {
+    @is_stopped(name) == (name != compressor and (old self).is_stopped(name))
+  }
+
+  @motor(compressor).is_running = true
+}
 
 fn Simulator.motor(self, compressor: Str) -> edit Motor {
   @compressors.get(compressor) else panic("the compressor is one of the lab's")

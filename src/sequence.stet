@@ -3,13 +3,25 @@ import ./lab { Cryostat, Stage, Vent }
 import ./logbook { Obstacle, note }
 import ./plant { Plant }
 import ./turns
-import ./units { room_temperature }
+import ./units { Minutes, room_temperature }
 import ./venting { Place, VentLine }
 
 // The compressor's task has sent this cryostat its warm-up command.
 type Tripped {}
 
 pub fn run(cryostat: Cryostat) {
+  // After a warm-up command, it gets no set-point and opens no vent until it's at room temperature
+  // and its compressor has restarted.
+  claim before Plant.cool_to(_, _, _) { is_cleared(cryostat) }
+  claim before Plant.open_vent(_, _) { is_cleared(cryostat) }
+
+  // It does nothing before the first minute's stages. It only waits for a minute's stages, or from
+  // there for the same minute's vents.
+  claim before note(_, _) { turns.wait_for(:stages) called }
+  claim before turns.wait_for(phase) { phase is :stages or (phase is :vents and is_in_stages()) }
+  claim never uses tasks except [turns.wait_for]
+  claim never uses Timer except [turns.wait_for]
+
   turns.wait_for(:stages)
   loop {
     note(cryostat.name, :began)
@@ -20,6 +32,27 @@ pub fn run(cryostat: Cryostat) {
     stay_cold(cryostat) catch Tripped(_) { continue }
     return
   }
+}
+
+// Since this minute's stages began, it has found that it has no warm-up command, or that it may
+// start over. That's still so, as trips and their commands only come at the start of a minute.
+spec fn is_cleared(cryostat: Cryostat) -> Bool {
+  after turns.wait_for(phase) returned _ {
+    phase is :vents
+      or Plant.is_warming(cryostat.name) returned false
+      or is_warm_and_running(cryostat)
+  }
+}
+
+spec fn is_in_stages() -> Bool {
+  after turns.wait_for(phase) returned _ { phase is :stages or turns.wait_for(:stages) called }
+}
+
+spec fn is_warm_and_running(cryostat: Cryostat) -> Bool {
+  Plant.is_running(cryostat.compressor) returned true
+    and any Plant.temperature(sensed) returned reading {
+      sensed == cryostat.name and reading >= 295
+    }
 }
 
 fn cool_down(cryostat: Cryostat) {
@@ -54,6 +87,10 @@ fn run_stages(cryostat: Cryostat) {
     }
   }
 
+  // These carry the rules of `run` through the stages.
+  claim before Plant.cool_to(_, _, _) { is_cleared(cryostat) }
+  claim before Plant.open_vent(_, _) { is_cleared(cryostat) }
+
   for stage in cryostat.stages {
     reach_set_point(cryostat, stage)
     hold(cryostat, stage)
@@ -77,7 +114,7 @@ fn hold(cryostat: Cryostat, stage: Stage) {
     note(cryostat.name, :holding(stage.name, stage.hold_minutes))
   }
 
-  for _ in 0..stage.hold_minutes { next_minute(cryostat) }
+  wait_minutes(cryostat, stage.hold_minutes)
 }
 
 fn run_vent(cryostat: Cryostat, stage: Stage, vent: Vent) {
@@ -99,17 +136,17 @@ fn run_vent(cryostat: Cryostat, stage: Stage, vent: Vent) {
   claim after VentLine.join(_, _) returned joined { VentLine.leave(joined) called }
   claim if succeeds { Plant.open_vent called }
 
+  // These carry the rules of `run` through a vent.
+  claim before Plant.open_vent(_, _) { is_cleared(cryostat) }
+  claim is_in_stages()
+  claim if succeeds { is_cleared(cryostat) }
+
   place = VentLine.join(cryostat.name, Plant.now())
   with_cleanup(
     () => VentLine.leave(place),
     () => {
       open_vent_when_clear(cryostat, stage, place, vent)
-      with_cleanup(
-        () => close_vent(cryostat, stage),
-        () => {
-          for _ in 0..vent.minutes { next_minute(cryostat) }
-        },
-      )
+      with_cleanup(() => close_vent(cryostat, stage), () => wait_minutes(cryostat, vent.minutes))
     },
   )
 }
@@ -146,11 +183,20 @@ fn finish_warm_up(cryostat: Cryostat) {
 }
 
 fn obstacle_to_starting_over(cryostat: Cryostat) -> Obstacle? {
+  claim (result is none) == is_warm_and_running(cryostat)
+
   if Plant.temperature(cryostat.name) < room_temperature { return :still_cold(cryostat.compressor) }
   if Plant.is_running(cryostat.compressor) { none } else { :stopped(cryostat.compressor) }
 }
 
-// Every wait in a stage goes through here, so that nothing is commanded on top of a warm-up.
+fn wait_minutes(cryostat: Cryostat, minutes: Minutes) {
+  claim if minutes > 0 { turns.wait_for(:stages) called }
+  claim every turns.wait_for(phase) returned _ { phase is :stages }
+
+  for _ in 0..minutes { next_minute(cryostat) }
+}
+
+// Every new minute in a stage comes through here, so that nothing is commanded on top of a warm-up.
 fn next_minute(cryostat: Cryostat) {
   turns.wait_for(:stages)
   if Plant.is_warming(cryostat.name) { fail Tripped {} }

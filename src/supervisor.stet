@@ -14,6 +14,11 @@ pub fn run(compressor: Compressor, cryostats: [Cryostat]) {
 
   claim after Plant.is_running(_) returned false { handle_trip called }
 
+  // It only acts in a minute's first phase, before any cryostat does.
+  claim before turns.wait_for(phase) { phase is :trips }
+  claim never uses tasks except [turns.wait_for]
+  claim never uses Timer except [turns.wait_for]
+
   loop {
     if not Plant.is_running(compressor.name) { handle_trip(compressor, cryostats) }
     if not Plant.has_trips_ahead(compressor.name) { return }
@@ -38,7 +43,6 @@ fn handle_trip(compressor: Compressor, cryostats: [Cryostat]) {
 
   // The commands all go out at once, and the restart comes `restart_minutes` later.
   claim before Plant.warm_up(_, _) { not turns.wait_for called and not Plant.restart called }
-  claim before turns.wait_for(phase) { phase is :trips }
   claim before Plant.restart(_) { turns.wait_for.calls.size == compressor.restart_minutes }
 
   note(compressor.name, :tripped)
