@@ -10,8 +10,15 @@ pub shared port VentLine = Line { join, leave, ahead_of }
 // The cryostats that have asked to vent and haven't finished. Nobody may pass, or a stream of small
 // vents could keep the tank too full for a large one. `ranks` has the declared order, for ties.
 pub type Line { ranks: Map<Text, Int>, places: List<Place> = [] }
+  claim every j in 0..@places.size {
+    every i in 0..j { not @places[j].is_ahead_of(@places[i]) }
+  }
 
 pub type Place { pub readonly cryostat: Text, asked_at: Minutes, rank: Int }
+
+spec fn Place.is_ahead_of(self, other: Place) -> Bool {
+  @asked_at < other.asked_at or (@asked_at == other.asked_at and @rank < other.rank)
+}
 
 pub fn Line.new(take ranks: Map<Text, Int>) -> Line { Line { ranks } }
 
@@ -26,6 +33,9 @@ pub fn try_open(place: Place, vent: Vent) -> Obstacle? uses VentLine, Plant {
   claim never uses Plant except [Plant.gauge, Plant.open_vent]
   claim before Plant.open_vent(name, opened) { name == place.cryostat and opened == vent }
   claim Plant.open_vent.calls.size == if result is none { 1 } else { 0 }
+
+  // Nobody passes in the line.
+  claim before Plant.open_vent(_, _) { VentLine.ahead_of(place) returned none }
 
   // The first in line is never held back without cause.
   claim after VentLine.ahead_of(_) returned none {
@@ -56,6 +66,8 @@ fn obstacle_to(vent: Vent, gauge: Gauge) -> Obstacle? {
 
 fn Line.join(edit self, cryostat: Str, asked_at: Minutes) -> Place {
   claim result.cryostat == cryostat and result.asked_at == asked_at
+  claim @ranks.get(cryostat) == result.rank
+  claim is_permutation(@places, old @places + [result])
 
   rank = @ranks.get(cryostat) else panic("the cryostat is one of the lab's")
   place = Place { cryostat, asked_at, rank }
@@ -63,11 +75,19 @@ fn Line.join(edit self, cryostat: Str, asked_at: Minutes) -> Place {
   place
 }
 
-fn Line.leave(edit self, place: Place) { @places.retain(other => other != place) }
+fn Line.leave(edit self, place: Place) {
+  claim @places == (old @places).filter(other => other != place)
+
+  @places.retain(other => other != place)
+}
 
 // The cryostat that's just ahead. Naming the first in line would have every waiting cryostat log a
 // new wait for each vent.
-fn Line.ahead_of(self, place: Place) -> Text? { @places.get(@count_ahead(place) - 1)?.cryostat }
+fn Line.ahead_of(self, place: Place) -> Text? {
+  claim (result is none) == every other in @places { not other.is_ahead_of(place) }
+
+  @places.get(@count_ahead(place) - 1)?.cryostat
+}
 
 fn Line.count_ahead(self, place: Place) -> Size {
   @places.partition_point(other => (other.asked_at, other.rank) < (place.asked_at, place.rank))
