@@ -46,6 +46,10 @@ Lab is Json
 pub data Mistake { message: Text }
 
 pub fn read(source: [u8]) -> Lab {
+  claim if succeeds {
+    every cryostat in result.cryostats { result.can_cool(cryostat) }
+  }
+
   lab = json.decode_strict<Lab>(source) catch e { fail Mistake { message: "{e}" } }
   lab.check_names()
   for cryostat in lab.cryostats { lab.check_cryostat(cryostat) }
@@ -88,7 +92,18 @@ fn Lab.check_names(self) {
   }
 }
 
+// It has a compressor, no stage is warmer than where it starts, and each vent fits the empty tank.
+spec fn Lab.can_cool(self, cryostat: Cryostat) -> Bool {
+  (any compressor in @compressors { compressor.name == cryostat.compressor })
+    and every at, stage in cryostat.stages {
+      stage.kelvin <= (if at == 0 { 295 } else { cryostat.stages[at - 1].kelvin })
+        and if stage.vent is some(vent) { vent.rise_bar <= @tank.limit_bar }
+    }
+}
+
 fn Lab.check_cryostat(self, cryostat: Cryostat) {
+  claim succeeds == @can_cool(cryostat)
+
   if not @compressors.any(compressor => compressor.name == cryostat.compressor) {
     fail Mistake { message: "{cryostat.name}: there's no compressor named {cryostat.compressor}" }
   }
