@@ -110,6 +110,8 @@ fn reach_set_point(cryostat: Cryostat, stage: Stage) {
 }
 
 fn hold(cryostat: Cryostat, stage: Stage) {
+  claim if succeeds { turns.wait_for.calls.size == stage.hold_minutes }
+
   if stage.hold_minutes > 0 {
     note(cryostat.name, :holding(stage.name, stage.hold_minutes))
   }
@@ -134,7 +136,11 @@ fn run_vent(cryostat: Cryostat, stage: Stage, vent: Vent) {
   // Even after a trip, it leaves neither its vent open nor its place in the line taken.
   claim after Plant.open_vent(_, _) returned _ { Plant.close_vent called }
   claim after VentLine.join(_, _) returned joined { VentLine.leave(joined) called }
+
+  // Otherwise the vent stays open for its own minutes.
   claim if succeeds { Plant.open_vent called }
+  claim before wait_minutes(_, minutes) { minutes == vent.minutes and Plant.open_vent called }
+  claim before Plant.close_vent(_) { wait_minutes.calls.size == 1 }
 
   // These carry the rules of `run` through a vent.
   claim before Plant.open_vent(_, _) { is_cleared(cryostat) }
@@ -190,6 +196,7 @@ fn obstacle_to_starting_over(cryostat: Cryostat) -> Obstacle? {
 }
 
 fn wait_minutes(cryostat: Cryostat, minutes: Minutes) {
+  claim if succeeds { turns.wait_for.calls.size == minutes }
   claim if minutes > 0 { turns.wait_for(:stages) called }
   claim every turns.wait_for(phase) returned _ { phase is :stages }
 
