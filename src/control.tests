@@ -42,6 +42,26 @@ test "a sensor that lags holds back the next set-point" with Plant = Simulator.n
   expect before Plant.cool_to(_, kelvin, _) { kelvin == 195 or Plant.temperature returned 195 }
 }
 
+const late_vent = lab_of([
+  cryostat("a", [stage("precool", 195), stage("base", 95, 1, Vent { rise_bar: 2.5, minutes: 2 })]),
+])
+
+test "each step is logged with its own stage, and with what the sensors read"
+    with Plant = Simulator.new(late_vent) {
+  Plant.temperature.answer_next(194.5)
+  expect log_of(late_vent) == """
+    0h00m  a  cooldown begins
+    0h00m  a  precool: set-point 195 K
+    0h00m  a  precool: sensor confirms 194.5 K
+    0h00m  a  base: set-point 95 K
+    0h02m  a  base: sensor confirms 95 K
+    0h02m  a  base: holding for 0h01m
+    0h03m  a  base: vent opens for 2.5 bar, tank at 0 bar
+    0h05m  a  base: vent closes, tank at 0.5 bar
+    0h05m  a  cold
+    """
+}
+
 fn is_tank_safe(lab: Lab) -> Bool {
   gauge = Plant.gauge()
   gauge.open_vents.size <= 1 and gauge.pressure <= lab.tank.limit_bar

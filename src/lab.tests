@@ -17,6 +17,7 @@ test "the example is read, with its defaults" {
 test "equipment needs names of its own" {
   expect mistake_after("birch", "alder") == "the name alder is used twice"
   expect mistake_after("birch", "south") == "the name south is used twice"
+  expect mistake_after("south", "north") == "the name north is used twice"
   expect mistake_after("birch", each("", " ", `a\nb`, `a\tb`, `\u001b[2J`))
     == `"cryostats[1].name": must be one line of text that isn't blank`
 }

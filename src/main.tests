@@ -23,6 +23,16 @@ test "only the named cryostats are cooled, or all if none is named" with scenari
     expect log.count("  cold\n") == 2 and not log.contains("birch")
 
     expect run_command("lab.json north") == refusal("there's no cryostat named north")
+    expect run_command("lab.json alder oak") == refusal("there's no cryostat named oak")
+  })
+}
+
+test "the log's steps line up after the widest name" with scenarios {
+  renamed = example.replace("alder", "ash").replace("birch", "björkträd")
+  scenarios.run(main, autostart: false, files: [("lab.json", renamed)], () => {
+    log = run_command("lab.json").stdout
+    expect log.contains("  0h00m  ash        cooldown begins\n")
+    expect log.contains("  0h00m  björkträd  cooldown begins\n")
   })
 }
 

@@ -29,6 +29,30 @@ test "only a compressor that's running can trip" {
   expect mistake_in(["a@1m"]) == "--trip: there's no compressor named a"
   expect mistake_in(["north@5m", "north@1m"])
     == "--trip: at 0h05m, north is still stopped from its trip at 0h01m"
+  expect mistake_in(["north@0m", "north@5m", "north@9m"])
+    == "--trip: at 0h09m, north is still stopped from its trip at 0h05m"
   expect mistake_in(["south@1m", "south@1m"]).contains("still stopped")
   expect mistake_in(["north@1m", "south@1m", "south@2m", "north@6m"]) == "nothing"
+}
+
+type EarlyMinute = Int where 0 <= it <= 15
+type Asked = List<(Bool, EarlyMinute)> where it.size <= 5
+
+// A trip that came while its compressor was stopped would get no warm-up commands of its own.
+test "trips are accepted exactly when no two overlap" (asked: Asked) {
+  var overlap = false
+  for at, (is_north, minute) in asked {
+    stopped_for = if is_north { 4 } else { 0 }
+    for (other_is_north, other_minute) in asked[..at] {
+      if other_is_north == is_north and (minute - other_minute).abs() <= stopped_for {
+        overlap = true
+      }
+    }
+  }
+
+  mistake = mistake_in(asked.map(((is_north, minute)) => {
+    "{if is_north { "north" } else { "south" }}@{minute}m"
+  }))
+
+  expect if overlap { mistake.contains("still stopped") } else { mistake == "nothing" }
 }
