@@ -11,13 +11,16 @@ import ./venting { Line, VentLine }
 // Returns once every trip has been handled and every cryostat in `started` is cold. `on_entry` gets
 // each step as it happens.
 pub fn run(lab: Lab, started: [Cryostat], on_entry: fn(Entry)) {
+  // Each command is only reached through the functions that have the claims about it.
   claim never uses Plant.open_vent except [venting.try_open]
   claim never uses venting.try_open except [sequence.run_vent]
   claim never uses Plant.close_vent except [sequence.run_vent]
+  claim never uses sequence.run_vent except [sequence.run]
+  claim never uses Plant.cool_to except [sequence.run_stages]
+  claim never uses sequence.run_stages except [sequence.run]
   claim never uses Plant.warm_up except [supervisor.handle_trip]
   claim never uses Plant.restart except [supervisor.handle_trip]
   claim never uses supervisor.handle_trip except [supervisor.run]
-  claim never uses Plant.cool_to except [sequence.run_stages]
 
   // A trip goes through all of the lab's cryostats, and not just those that were started.
   claim before supervisor.handle_trip(_, cryostats) { cryostats == lab.cryostats }

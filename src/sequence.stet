@@ -15,9 +15,10 @@ pub fn run(cryostat: Cryostat) {
   claim before Plant.cool_to(_, _, _) { is_cleared(cryostat) }
   claim before Plant.open_vent(_, _) { is_cleared(cryostat) }
 
-  // It does nothing before the first minute's stages. It only waits for a minute's stages, or from
-  // there for the same minute's vents.
-  claim before note(_, _) { turns.wait_for(:stages) called }
+  // It commands nothing before the first minute's stages. It only waits for a minute's stages, or
+  // from there for the same minute's vents.
+  claim before Plant.cool_to(_, _, _) { turns.wait_for(:stages) called }
+  claim before run_vent(_, _, _) { turns.wait_for(:stages) called }
   claim before turns.wait_for(phase) { phase is :stages or (phase is :vents and is_in_stages()) }
   claim never uses tasks except [turns.wait_for]
   claim never uses Timer except [turns.wait_for]
