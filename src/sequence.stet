@@ -15,10 +15,9 @@ pub fn run(cryostat: Cryostat) {
   claim before Plant.cool_to(_, _, _) { is_cleared(cryostat) }
   claim before Plant.open_vent(_, _) { is_cleared(cryostat) }
 
-  // It commands nothing before the first minute's stages. It only waits for a minute's stages, or
-  // from there for the same minute's vents.
+  // Its first command, a set-point, isn't before the first minute's stages. It only waits for a
+  // minute's stages, or from there for the same minute's vents.
   claim before Plant.cool_to(_, _, _) { turns.wait_for(:stages) called }
-  claim before run_vent(_, _, _) { turns.wait_for(:stages) called }
   claim before turns.wait_for(phase) { phase is :stages or (phase is :vents and is_in_stages()) }
   claim never uses tasks except [turns.wait_for]
   claim never uses Timer except [turns.wait_for]
@@ -89,6 +88,7 @@ fn run_stages(cryostat: Cryostat) {
   }
 
   // These carry the rules of `run` through the stages.
+  claim before run_vent(_, _, _) { Plant.cool_to called }
   claim before Plant.cool_to(_, _, _) { is_cleared(cryostat) }
   claim before Plant.open_vent(_, _) { is_cleared(cryostat) }
 
@@ -198,6 +198,7 @@ fn obstacle_to_starting_over(cryostat: Cryostat) -> Obstacle? {
 
 fn wait_minutes(cryostat: Cryostat, minutes: Minutes) {
   claim if succeeds { turns.wait_for.calls.size == minutes }
+  claim if fails { Plant.is_warming(cryostat.name) returned true }
   claim if minutes > 0 { turns.wait_for(:stages) called }
   claim every turns.wait_for(phase) returned _ { phase is :stages }
 

@@ -15,6 +15,7 @@ pub fn run(compressor: Compressor, cryostats: [Cryostat]) {
   claim after Plant.is_running(_) returned false { handle_trip called }
 
   // Unless a restart is still to come, it never lets a minute go by without looking.
+  claim before turns.wait_for(_) { Plant.is_running called }
   claim before turns.wait_for(_) {
     (not after Plant.is_running(_) returned false { Plant.restart called })
       or after turns.wait_for(_) returned _ { Plant.is_running called or Plant.restart called }
