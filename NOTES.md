@@ -16,6 +16,9 @@
 4. A cryostat isn't given its next set-point until its sensor has confirmed reaching the last one.
 5. Nobody waits forever: every cooldown that's started ends cold.
 6. The summary's times and waits are the ones in the log.
+7. After its warm-up command, a cryostat gets no set-point and opens no vent until it's at room
+   temperature and its compressor has restarted.
+8. A vent is closed only by the cryostat that opened it.
 
 ## Other rules
 - Vents go in the order that they were asked for, and in the declared order within one minute. A
@@ -23,7 +26,7 @@
 - A vent's whole rise has to fit when it opens, with no credit for what's recovered while it's open.
   Reaching the limit exactly is allowed.
 - A trip warms every cryostat on that compressor, including those that are cold or weren't started.
-  One that was cold gets a second cooldown, timed from the trip.
+  Each warms at its own rate. One that was cold gets a second cooldown, timed from the trip.
 - A trip comes before anything else in its minute. It closes its dependents' vents at once, and they
   lose their places in the line for the tank.
 - A compressor restarts `restart_minutes` after its trip, without waiting for its dependents to warm.

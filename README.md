@@ -39,16 +39,47 @@ warmer than the stage before it. After a trip, cryostats get their warm-up comma
 order, warm to 295 K, and start over once the compressor is back. NOTES.md has the finer rules.
 
 ## What's proved
-- A vent opens only if the tank's gauge, read in the same step, shows no open vent and room for all
-  of its gas. The cryostat that's first in line is held back for no other reason.
-- In the simulated tank, a vent adds no more than its `rise_bar`, and nothing else adds pressure.
-- A compressor restarts only after exactly the cryostats that it feeds have had their warm-up
-  commands, in the declared order. Noticing the trip is only tested.
+**The tank**
+- Two vents are never open at once, and the tank is never over the lab's limit, after any sequence of
+  attempts to vent, closes and minutes. That's proved of the real check running on the real simulator
+  ([src/tank_safety.stet](src/tank_safety.stet)). It carries over to tasks because the check can't
+  wait and is the only way to open a vent, which the compiler checks.
+- A vent opens only if all of its gas fits. The first in line is held back only by an open vent or a
+  lack of room.
+- A cryostat opens only its own vent, and closes only the one that it opened: after the vent's
+  minutes, or sooner on a trip. A close leaves any other vent alone, and nothing else closes one.
+- The line is in order of the minute of asking and then of rank, and only its first may vent. That
+  the minute is the current one, and the rank is the declared order, is only tested.
+
+**Trips**
+- A compressor's task looks at it every minute that it runs, except while it's waiting to restart it.
+  If it's stopped, exactly the cryostats that it feeds get their warm-up commands at once, in the
+  declared order and each at its own rate. The restart comes `restart_minutes` later. That the task
+  runs until the last trip is only tested.
+- After its warm-up command, a cryostat gets no set-point and opens no vent until its sensor reads
+  295 K and its compressor is running again. This is proved in parts, of the cryostat's task, the
+  compressor's task and the simulator. No one claim joins them, and they rest on the order of phases.
+
+**Stages**
 - In each pass through its stages, a cryostat gets its set-points in order, and each only after its
-  sensor has confirmed the ones before. Warming fully between two passes is only tested.
+  sensor has confirmed the ones before. A hold that no trip cuts short lasts its minutes. That no
+  stage's hold or vent is skipped is only tested.
+- In a lab that's accepted, each cryostat has a compressor, no stage is warmer than the one before,
+  and every vent fits in the empty tank.
+
+These proofs count a minute as one wait of a task. They don't say that a run ends, or never panics.
 
 ## What's only tested
-- That whole runs never have two vents open or the tank over its limit, at any step, and that every
+- The order of phases: each minute has its trips, then its stages, then its vents, and every task
+  that's waiting for a phase gets its turn before the next.
+- That the tasks are started on the right equipment and together keep the rules above, and that every
   cooldown ends. These run on generated labs and trips, with the tasks in many orders.
-- The order of the line for the tank, and the summary's times, against a plain model.
-- Reading the lab and the trips, the wording of the log, and a run of 100 cryostats.
+- The summary, word for word against a plain model: each cooldown's times, and each wait's stage,
+  start, length and reason. That also covers how fast the simulator cools, warms and recovers gas.
+- That the summary agrees with the log, in a run of 100 cryostats through the built program.
+- The wording of the log, reading the command line, and the rest of reading the lab, including that
+  no two pieces of equipment share a name.
+
+## What's checked at run time
+The ranges of a lab's numbers are checked as it's read. Arithmetic that would overflow, or a lookup
+of equipment that isn't the lab's, stops the program with a panic.
