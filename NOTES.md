@@ -28,7 +28,7 @@
 - A trip warms every cryostat on that compressor, including those that are cold or weren't started.
   Each warms at its own rate. One that was cold gets a second cooldown, timed from the trip.
 - A trip comes before anything else in its minute. It closes its dependents' vents at once, and they
-  lose their places in the line for the tank.
+  lose their places in the line for the tank. One that asks again in that minute gets a new wait.
 - A compressor restarts `restart_minutes` after its trip, without waiting for its dependents to warm.
 - A trip that's asked for while its compressor is stopped, or in the minute of its restart, is refused.
 - The run goes on until the last trip has been handled, even if every cryostat is cold before it.

@@ -6,8 +6,8 @@ import ./units { Bar, Kelvin }
 
 type Timing { cryostat: Text, start: Int, end: Int = 0, waited: List<IdleMinute> = [] }
 
-// One minute that a cryostat spent waiting.
-type IdleMinute { minute: Int, stage: Text, reason: Text }
+// One minute that a cryostat spent waiting. `asked_at` is when it joined the line, if it's in that.
+type IdleMinute { minute: Int, stage: Text, reason: Text, asked_at: Int? = none }
 
 type Activity =
   | cooling
@@ -132,7 +132,7 @@ fn idle_minute(lab: Lab, units: [Unit], index: Int, now: Int) -> IdleMinute? {
     "the tank to fall to {(lab.tank.limit_bar - vent.rise_bar).text().without_trailing_zeros()} bar"
   }
 
-  IdleMinute { minute: now, stage: stage.name, reason }
+  IdleMinute { minute: now, stage: stage.name, reason, asked_at: since }
 }
 
 // Whoever vents last before the unit at `index`, which has been queued since that minute.
@@ -177,7 +177,7 @@ fn Timing.lines(self) -> List<Text> {
     "{@cryostat} took {time(@end - @start)}, from {time(@start)} to {time(@end)}, and {waiting}",
   ]
 
-  // A wait is an unbroken run of minutes with the same stage and reason.
+  // A wait is an unbroken run of minutes with the same stage, reason and place in the line.
   var length = 0
   for at, idle in @waited {
     length += 1

@@ -1,6 +1,6 @@
 import ./control
 import ./drawn { Drawn }
-import ./lab { Stage, Vent }
+import ./lab { Lab, Stage, TankRating, Vent }
 import ./logbook { Event }
 import ./model
 import ./plant { Plant, Simulator, Trip }
@@ -56,6 +56,16 @@ test "every time and wait agrees with a plain model, in any order of tasks" (dra
   expect summary.lines() == model.summary(lab, started, drawn.planned_trips())
 }
 
+// Starts every cryostat.
+fn summary_with(lab: Lab, trips: [Trip]) -> List<Text> {
+  var summary = Summary.new()
+  with Plant = Simulator.new(lab, trips) {
+    control.run(lab, lab.cryostats, entry => summary.add(entry))
+  }
+
+  summary.lines()
+}
+
 // Generated labs seldom have more than three cryostats in line. Here all six ask at minute 1.
 const crowded = lab_of(List.filled_by(6, index => {
   vent = Vent { rise_bar: 6, minutes: 2 }
@@ -69,10 +79,21 @@ const crowded = lab_of(List.filled_by(6, index => {
 
 test "a long line for the tank agrees with the model, whenever a trip thins it out" {
   trips = [Trip { compressor: each("north", "south"), minute: each(0..40) }]
-  var summary = Summary.new()
-  with Plant = Simulator.new(crowded, trips) {
-    control.run(crowded, crowded.cryostats, entry => summary.add(entry))
-  }
+  expect summary_with(crowded, trips) == model.summary(crowded, crowded.cryostats, trips)
+}
 
-  expect summary.lines() == model.summary(crowded, crowded.cryostats, trips)
+// Its vent comes at room temperature, so after a trip with no delay it asks again in that minute.
+const warm_vent = Lab {
+  ..lab_of([cryostat("a", [stage("purge", 295, vent: Vent { rise_bar: 4, minutes: 1 })], "south")]),
+  tank: TankRating { limit_bar: 10, start_bar: 9, recovery_bar_per_minute: 1 },
+}
+
+test "a trip ends a wait, even if the same one begins again at once" {
+  trips = [Trip { compressor: "south", minute: 1 }]
+  expect summary_with(warm_vent, trips) == model.summary(warm_vent, warm_vent.cryostats, trips)
+  expect summary_with(warm_vent, trips).join("\n") == """
+    a took 0h04m, from 0h00m to 0h04m, and waited for 0h03m of that
+      purge: 0h01m from 0h00m, for the tank to fall to 6 bar
+      purge: 0h02m from 0h01m, for the tank to fall to 6 bar
+    """
 }
