@@ -22,6 +22,12 @@ test "equipment needs names of its own" {
     == `"cryostats[1].name": must be one line of text that isn't blank`
 }
 
+test "a name can't look like another, or like none" {
+  expect mistake_after("birch", each("alder ", `al\u200bder`)) == "the name alder is used twice"
+  expect mistake_after("birch", `\u00ad`)
+    == `"cryostats[1].name": must be one line of text that isn't blank`
+}
+
 test "a cryostat needs a compressor that exists" {
   expect mistake_after(`"compressor": "south"`, `"compressor": "west"`)
     == "cedar: there's no compressor named west"
