@@ -35,3 +35,6 @@
 - A sensor confirms a set-point when it reads that or colder. The simulated sensors have no noise.
 - A lab is refused if a vent wouldn't fit in the empty tank, if the tank starts over its limit, if two
   pieces of equipment share a name, or if a field is unknown.
+- Names count as the same if they differ only in the width of their spaces, in spaces at either end,
+  in invisible characters or in how an accent is encoded. Case does count. On the command line, a name
+  has to be given exactly as it's in the file.

@@ -1,5 +1,6 @@
 // The technician's description of the lab, and the checks that it passes before anything runs.
 import json { Json }
+import unicode
 import ./units { Bar, Kelvin, Minutes, room_temperature, show_bar, show_kelvin }
 
 pub type Name = Text where is_name(it), "must be one line of text that isn't blank"
@@ -81,13 +82,25 @@ pub fn Lab.select(self, names: [Text]) -> List<Cryostat> {
 }
 
 fn is_name(text: Str) -> Bool {
-  not text.is_blank() and text.char_list().all(c => c >= ' ' and not c.is_unsafe_to_print())
+  not appearance(text).is_empty()
+    and text.char_list().all(c => c >= ' ' and not c.is_unsafe_to_print())
+}
+
+// What a reader sees of a name: no invisible characters, one form of each accent, and single spaces
+// between its words.
+fn appearance(name: Str) -> Text {
+  var visible = ""
+  for c in name.chars {
+    if not unicode.is_default_ignorable(c) { visible.push_char(c) }
+  }
+
+  unicode.words(unicode.nfc(visible)).join(" ")
 }
 
 // The log tells equipment apart only by name, so a cryostat can't share a compressor's either.
 fn Lab.check_names(self) {
   var seen = Set<Text>()
-  for name in @names() {
+  for name in @names().map(typed => appearance(typed)) {
     if not seen.add(name) { fail Mistake { message: "the name {name} is used twice" } }
   }
 }
