@@ -76,6 +76,23 @@ fn run_stages(cryostat: Cryostat) {
       }
   }
 
+  // Even in a pass that a trip cuts short, each set-point and rate is the next stage's.
+  claim before Plant.cool_to(_, kelvin, per_minute) {
+    cryostat.stages.get(Plant.cool_to.calls.size) is some(next)
+      and kelvin == next.kelvin
+      and per_minute == next.kelvin_per_minute
+  }
+
+  // Each stage has its own hold and then its own vent, before the next set-point or the end.
+  claim before hold(_, held) { cryostat.stages.get(Plant.cool_to.calls.size - 1) == held }
+  claim before run_vent(_, _, vent) {
+    hold.calls.size == Plant.cool_to.calls.size
+      and cryostat.stages.get(Plant.cool_to.calls.size - 1)?.vent == vent
+  }
+
+  claim before Plant.cool_to(_, _, _) { has_finished(cryostat.stages[..Plant.cool_to.calls.size]) }
+  claim if succeeds { has_finished(cryostat.stages) }
+
   // No stage is skipped, and the last one is confirmed too.
   claim if succeeds {
     Plant.cool_to.calls.map(call => call.args.kelvin) == cryostat.stages.map(stage => stage.kelvin)
@@ -97,6 +114,12 @@ fn run_stages(cryostat: Cryostat) {
     hold(cryostat, stage)
     if stage.vent is some(vent) { run_vent(cryostat, stage, vent) }
   }
+}
+
+// There's been a hold for each of `stages`, and a vent for each that has one.
+spec fn has_finished(stages: [Stage]) -> Bool {
+  hold.calls.size == stages.size
+    and run_vent.calls.size == stages.count(stage => stage.vent is not none)
 }
 
 // Only the sensor can end this wait. The stage's rate says nothing about where the cryostat is.
