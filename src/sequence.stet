@@ -135,6 +135,7 @@ fn reach_set_point(cryostat: Cryostat, stage: Stage) {
 
 fn hold(cryostat: Cryostat, stage: Stage) {
   claim if succeeds { turns.wait_for.calls.size == stage.hold_minutes }
+  claim if fails { Plant.is_warming(cryostat.name) returned true }
 
   if stage.hold_minutes > 0 {
     note(cryostat.name, :holding(stage.name, stage.hold_minutes))
@@ -165,6 +166,16 @@ fn run_vent(cryostat: Cryostat, stage: Stage, vent: Vent) {
   claim if succeeds { Plant.open_vent called }
   claim before wait_minutes(_, minutes) { minutes == vent.minutes and Plant.open_vent called }
   claim before Plant.close_vent(_) { wait_minutes.calls.size == 1 }
+
+  // There's no other wait while it's open.
+  claim before wait_minutes(_, _) {
+    after Plant.open_vent(_, _) returned _ { not turns.wait_for called }
+  }
+
+  claim after wait_minutes(_, _) returned _ { turns.wait_for never called }
+
+  // A trip ends the vent, or the wait for it, in that same minute.
+  claim before turns.wait_for(_) { is_cleared(cryostat) }
 
   // These carry the rules of `run` through a vent.
   claim before Plant.open_vent(_, _) { is_cleared(cryostat) }
@@ -222,6 +233,8 @@ fn obstacle_to_starting_over(cryostat: Cryostat) -> Obstacle? {
 fn wait_minutes(cryostat: Cryostat, minutes: Minutes) {
   claim if succeeds { turns.wait_for.calls.size == minutes }
   claim if fails { Plant.is_warming(cryostat.name) returned true }
+  claim turns.wait_for.calls.size <= minutes
+  claim before turns.wait_for(_) { is_cleared(cryostat) }
   claim if minutes > 0 { turns.wait_for(:stages) called }
   claim every turns.wait_for(phase) returned _ { phase is :stages }
 
