@@ -22,6 +22,13 @@ pub fn run(cryostat: Cryostat) {
   claim never uses tasks except [turns.wait_for]
   claim never uses Timer except [turns.wait_for]
 
+  // It's only logged as cold after a whole pass through its own stages. It only ends once no trip
+  // is to come, and it has made such a pass since the last one.
+  claim before run_stages(cooled) { cooled == cryostat }
+  claim before note(_, event) { event is not :cold or is_cold() }
+  claim is_cold()
+  claim last Plant.has_trips_ahead(compressor) returned false and compressor == cryostat.compressor
+
   turns.wait_for(:stages)
   loop {
     note(cryostat.name, :began)
@@ -44,6 +51,11 @@ spec fn is_cleared(cryostat: Cryostat) -> Bool {
   }
 }
 
+// Its latest pass got through every stage, and no trip has been noticed since.
+spec fn is_cold() -> Bool {
+  last run_stages returned _ and after stay_cold(_) failed _ { run_stages returned _ }
+}
+
 spec fn is_in_stages() -> Bool {
   after turns.wait_for(phase) returned _ { phase is :stages or turns.wait_for(:stages) called }
 }
@@ -64,6 +76,8 @@ fn cool_down(cryostat: Cryostat) {
 }
 
 fn stay_cold(cryostat: Cryostat) {
+  claim if succeeds { is_cleared(cryostat) }
+
   while Plant.has_trips_ahead(cryostat.compressor) { next_minute(cryostat) }
 }
 
@@ -124,6 +138,9 @@ spec fn has_finished(stages: [Stage]) -> Bool {
 
 // Only the sensor can end this wait. The stage's rate says nothing about where the cryostat is.
 fn reach_set_point(cryostat: Cryostat, stage: Stage) {
+  claim before turns.wait_for(_) { is_cleared(cryostat) }
+  claim if succeeds { is_cleared(cryostat) }
+
   Plant.cool_to(cryostat.name, stage.kelvin, stage.kelvin_per_minute)
   note(cryostat.name, :cooling(stage.name, stage.kelvin))
   loop {
@@ -136,6 +153,7 @@ fn reach_set_point(cryostat: Cryostat, stage: Stage) {
 fn hold(cryostat: Cryostat, stage: Stage) {
   claim if succeeds { turns.wait_for.calls.size == stage.hold_minutes }
   claim if fails { Plant.is_warming(cryostat.name) returned true }
+  claim if succeeds { is_cleared(cryostat) }
 
   if stage.hold_minutes > 0 {
     note(cryostat.name, :holding(stage.name, stage.hold_minutes))
@@ -235,6 +253,7 @@ fn wait_minutes(cryostat: Cryostat, minutes: Minutes) {
   claim if fails { Plant.is_warming(cryostat.name) returned true }
   claim turns.wait_for.calls.size <= minutes
   claim before turns.wait_for(_) { is_cleared(cryostat) }
+  claim if succeeds { is_cleared(cryostat) }
   claim if minutes > 0 { turns.wait_for(:stages) called }
   claim every turns.wait_for(phase) returned _ { phase is :stages }
 

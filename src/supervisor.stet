@@ -21,6 +21,9 @@ pub fn run(compressor: Compressor, cryostats: [Cryostat]) {
       or after turns.wait_for(_) returned _ { Plant.is_running called or Plant.restart called }
   }
 
+  // It only ends once no trip is to come.
+  claim last Plant.has_trips_ahead(name) returned false and name == compressor.name
+
   // It only acts in a minute's first phase, before any cryostat does.
   claim before turns.wait_for(phase) { phase is :trips }
   claim never uses tasks except [turns.wait_for]
