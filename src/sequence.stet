@@ -176,6 +176,11 @@ fn run_vent(cryostat: Cryostat, stage: Stage, vent: Vent) {
     name == cryostat.name and Plant.open_vent called and not Plant.close_vent called
   }
 
+  // Its place in the line is by the current minute.
+  claim before VentLine.join(_, asked_at) {
+    last Plant.now returned asked_at and turns.wait_for never called
+  }
+
   // Even after a trip, it leaves neither its vent open nor its place in the line taken.
   claim after Plant.open_vent(_, _) returned _ { Plant.close_vent called }
   claim after VentLine.join(_, _) returned joined { VentLine.leave(joined) called }
