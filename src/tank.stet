@@ -63,6 +63,9 @@ pub fn Tank.advance(edit self) {
   claim @peak() <= (old self).peak()
   claim @open_vents() == (old self).open_vents()
 
+  // Gas only leaves by being recovered, so the tank isn't safe merely because some was lost.
+  claim @peak() >= (old self).peak() - @rating.recovery_bar_per_minute
+
   for edit inflow in @inflows { @pressure += inflow.release() }
   @pressure -= min(@pressure, @rating.recovery_bar_per_minute)
 }
