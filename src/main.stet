@@ -9,6 +9,9 @@ import ./plant { Plant, Simulator }
 import ./summary { Summary }
 import ./trips
 
+// The rules are claimed of `control.run`, so nothing else may command the plant.
+claim never uses Plant except [control.run]
+
 // Cools a lab's simulated cryostats at the same time. Logs each step, and then prints how long each
 // cooldown took and where it had to wait.
 data Options {
@@ -22,6 +25,15 @@ Options is cli.Cli {
 }
 
 fn run(options: Options) {
+  // The simulator and the tasks both get the whole lab, as it was read and checked.
+  claim before Simulator.new(simulated, _) {
+    last lab.read returned checked and simulated == checked
+  }
+
+  claim before control.run(controlled, _, _) {
+    last lab.read returned checked and controlled == checked
+  }
+
   source = io.read(options.lab_file.path()) catch e { fail Mistake { message: "{e}" } }
   described = lab.read(source)
   started = described.select(options.cryostats)

@@ -21,6 +21,7 @@ pub fn run(cryostat: Cryostat) {
   claim before turns.wait_for(phase) { phase is :stages or (phase is :vents and is_in_stages()) }
   claim never uses tasks except [turns.wait_for]
   claim never uses Timer except [turns.wait_for]
+  claim never uses Plant.advance
 
   // It's only logged as cold after a whole pass through its own stages. It only ends once no trip
   // is to come, and it has made such a pass since the last one.

@@ -28,6 +28,7 @@ pub fn run(compressor: Compressor, cryostats: [Cryostat]) {
   claim before turns.wait_for(phase) { phase is :trips }
   claim never uses tasks except [turns.wait_for]
   claim never uses Timer except [turns.wait_for]
+  claim never uses Plant.advance
 
   loop {
     if not Plant.is_running(compressor.name) { handle_trip(compressor, cryostats) }
