@@ -7,6 +7,12 @@
 - **What follows a trip?** SPEC.md stops at the restart. Here a cryostat warms all the way to room
   temperature, and then starts over from its first stage, vents included.
 - **Does warming release gas?** SPEC.md doesn't say. Here only a stage's vent fills the tank.
+- **Should there be a longest run?** SPEC.md gives none, so none is set, and every minute is simulated.
+  A trip ten years away takes about 3 seconds, and a `hold_minutes` of 10^12 would take days. The
+  alternative is to refuse such numbers, or to stop with an error after some simulated time.
+- **May a cryostat's stages share a name?** Here they may, and one may be called `warm-up`, like the
+  wait after a trip. Only the times and reasons then tell their waits apart. The alternative is to
+  refuse such a lab.
 
 ## Rules that must always hold
 1. No two cryostats vent at the same time.
@@ -35,6 +41,7 @@
 - A sensor confirms a set-point when it reads that or colder. The simulated sensors have no noise.
 - A lab is refused if a vent wouldn't fit in the empty tank, if the tank starts over its limit, if two
   pieces of equipment share a name, or if a field is unknown.
-- Names count as the same if they differ only in the width of their spaces, in spaces at either end,
-  in invisible characters or in how an accent is encoded. Case does count. On the command line, a name
-  has to be given exactly as it's in the file.
+- Two pieces of equipment share a name if theirs differ only in the kind or number of spaces between
+  words, spaces at either end, invisible characters or how an accent is encoded. Case tells them
+  apart, and so does a look-alike letter from another alphabet. Wherever a name is referred to, it has
+  to be spelled exactly as it was declared.

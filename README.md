@@ -45,27 +45,29 @@ order, warm to 295 K, and start over once the compressor is back. NOTES.md has t
   ([src/tank_safety.stet](src/tank_safety.stet)). It carries over to tasks because the check can't
   wait and is the only way to open a vent, which the compiler checks.
 - A vent opens only if all of its gas fits. The first in line is held back only by an open vent or a
-  lack of room.
+  lack of room. In each minute, the tank loses no more gas than it can recover.
 - A cryostat opens only its own vent, and closes only the one that it opened: after the vent's
-  minutes, or sooner on a trip. A close leaves any other vent alone, and nothing else closes one.
+  minutes, or in the minute of a trip. A close leaves any other vent alone, and nothing else closes
+  one.
 - The line is in order of the minute of asking and then of rank, and only its first may vent. That
-  the minute is the current one, and the rank is the declared order, is only tested.
+  the rank is the declared order is only tested.
 
 **Trips**
 - A compressor's task looks at it every minute that it runs, except while it's waiting to restart it.
   If it's stopped, exactly the cryostats that it feeds get their warm-up commands at once, in the
-  declared order and each at its own rate. The restart comes `restart_minutes` later. That the task
-  runs until the last trip is only tested.
+  declared order and each at its own rate. The restart comes `restart_minutes` later. No task
+  ends until the simulator says that its compressor has no trip to come.
 - After its warm-up command, a cryostat gets no set-point and opens no vent until its sensor reads
   295 K and its compressor is running again. This is proved in parts, of the cryostat's task, the
   compressor's task and the simulator. No one claim joins them, and they rest on the order of phases.
 
 **Stages**
-- In each pass through its stages, a cryostat gets its set-points in order, and each only after its
-  sensor has confirmed the ones before. A hold that no trip cuts short lasts its minutes. That no
-  stage's hold or vent is skipped is only tested.
+- In each pass through its stages, a cryostat gets its set-points in order, each at its stage's rate
+  and only after its sensor has confirmed the ones before. No stage's hold or vent is skipped, and a
+  hold that no trip cuts short lasts its minutes.
+- A cryostat is only logged as cold after a whole pass.
 - In a lab that's accepted, each cryostat has a compressor, no stage is warmer than the one before,
-  and every vent fits in the empty tank.
+  and every vent fits in the empty tank. The simulator and the run both get that whole lab.
 
 These proofs count a minute as one wait of a task. They don't say that a run ends, or never panics.
 
@@ -74,11 +76,13 @@ These proofs count a minute as one wait of a task. They don't say that a run end
   that's waiting for a phase gets its turn before the next.
 - That the tasks are started on the right equipment and together keep the rules above, and that every
   cooldown ends. These run on generated labs and trips, with the tasks in many orders.
+- That the simulator trips a compressor at the minutes asked for, and that a sensor reads its
+  cryostat's temperature.
 - The summary, word for word against a plain model: each cooldown's times, and each wait's stage,
   start, length and reason. That also covers how fast the simulator cools, warms and recovers gas.
 - That the summary agrees with the log, in a run of 100 cryostats through the built program.
 - The wording of the log, reading the command line, and the rest of reading the lab, including that
-  no two pieces of equipment share a name.
+  no two pieces of equipment have names that look the same.
 
 ## What's checked at run time
 The ranges of a lab's numbers are checked as it's read. Arithmetic that would overflow, or a lookup
