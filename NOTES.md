@@ -1,18 +1,7 @@
 # Notes
 
 ## Open questions
-- **What does the rule on set-points mean?** SPEC.md says that "a stage's next set-point is never
-  colder than the last one its sensor has confirmed reaching". Word for word, that forbids all
-  cooling, since a sensor can't confirm 4 K until 4 K has been set. It's read here as rule 4 below.
-- **What follows a trip?** SPEC.md stops at the restart. Here a cryostat warms all the way to room
-  temperature, and then starts over from its first stage, vents included.
-- **Does warming release gas?** SPEC.md doesn't say. Here only a stage's vent fills the tank.
-- **Should there be a longest run?** SPEC.md gives none, so none is set, and every minute is simulated.
-  A trip ten years away takes about 3 seconds, and a `hold_minutes` of 10^12 would take days. The
-  alternative is to refuse such numbers, or to stop with an error after some simulated time.
-- **May a cryostat's stages share a name?** Here they may, and one may be called `warm-up`, like the
-  wait after a trip. Only the times and reasons then tell their waits apart. The alternative is to
-  refuse such a lab.
+None.
 
 ## Rules that must always hold
 1. No two cryostats vent at the same time.
@@ -20,27 +9,54 @@
 3. When a compressor trips, each cryostat that it feeds gets its warm-up command, in the declared
    order, before the compressor restarts.
 4. A cryostat isn't given its next set-point until its sensor has confirmed reaching the last one.
+   The owner has agreed that this is what SPEC.md's rule on set-points means.
 5. Nobody waits forever: every cooldown that's started ends cold.
 6. The summary's times and waits are the ones in the log.
-7. After its warm-up command, a cryostat gets no set-point and opens no vent until it's at room
-   temperature and its compressor has restarted.
+7. After its warm-up command, a cryostat gets no set-point and opens no vent but a boil-off's until
+   its compressor has restarted, and it's either at room temperature or reads its `resume_kelvin` or
+   colder. So it never gets a set-point while its compressor is stopped.
 8. A vent is closed only by the cryostat that opened it.
+9. After a trip, a cryostat never skips a stage that it hadn't finished or has since warmed above.
+10. Every boil-off is vented exactly once, in full, before its cryostat's next set-point.
 
 ## Other rules
-- Vents go in the order that they were asked for, and in the declared order within one minute. A
-  small vent never passes a large one that's waiting for room.
+- Boil-offs go ahead of every stage's vent that's still waiting, but never interrupt an open vent.
+  Within each kind, vents go in the order that they were asked for, and in the declared order within
+  one minute. A small vent never passes a large one because that's waiting for room.
+- A cryostat in the line names the one just ahead of it. The first in line names the one that's
+  venting, if there is one.
 - A vent's whole rise has to fit when it opens, with no credit for what's recovered while it's open.
   Reaching the limit exactly is allowed.
 - A trip warms every cryostat on that compressor, including those that are cold or weren't started.
   Each warms at its own rate. One that was cold gets a second cooldown, timed from the trip.
-- A trip comes before anything else in its minute. It closes its dependents' vents at once, and they
-  lose their places in the line for the tank. One that asks again in that minute gets a new wait.
+- A trip comes before anything else in its minute. It closes its dependents' stage vents at once, and
+  those that were waiting lose their places in the line for the tank. One that asks again in that
+  minute gets a new wait. A boil-off keeps its open vent or its place.
+- A warm-up command replaces the set-point that a cryostat had, whether or not that was confirmed.
+- A tripped cryostat resumes in the first minute when its compressor is running and it owes no
+  boil-off, if it then reads its `resume_kelvin` or colder. Otherwise it starts over at 295 K.
+- Resuming keeps each finished stage whose set-point the sensor still confirms. The others count as
+  unfinished from then on, and are run in order and in full. Starting over keeps none.
+- A stage is finished once its set-point is confirmed and its hold and vent are over. One that would
+  have finished in the trip's minute isn't.
+- A cryostat that keeps every stage is cold at once. It goes back to its last set-point, so that it
+  doesn't go on warming, and the log has no line for that.
+- While a tripped cryostat reads its `resume_kelvin` or colder, it waits for the restart. Otherwise it
+  waits for room temperature, and then for the restart.
+- A cryostat owes a boil-off each time its sensor goes from the boil-off's `kelvin` or colder to
+  warmer, and joins the line in that minute, even if its compressor is stopped. It keeps warming until
+  the vent has closed, and may resume or start over in that same minute.
+- A boil-off's first line in the log ends the warm-up wait, and no new reason for that wait is logged
+  in its minute. If the cryostat must still wait once the vent has closed, a new wait begins.
 - A compressor restarts `restart_minutes` after its trip, without waiting for its dependents to warm.
 - A trip that's asked for while its compressor is stopped, or in the minute of its restart, is refused.
 - The run goes on until the last trip has been handled, even if every cryostat is cold before it.
+  There's no longest run.
 - A sensor confirms a set-point when it reads that or colder. The simulated sensors have no noise.
-- A lab is refused if a vent wouldn't fit in the empty tank, if the tank starts over its limit, if two
-  pieces of equipment share a name, or if a field is unknown.
+- A lab is refused if a vent or a boil-off wouldn't fit in the empty tank, if the tank starts over its
+  limit, if a `resume_kelvin` or a boil-off's `kelvin` isn't above 0 and below 295, if two pieces of
+  equipment share a name, or if a field is unknown.
+- Stages may have any names, repeated or not. One called `warm-up` or `boil-off` is an ordinary stage.
 - Two pieces of equipment share a name if theirs differ only in the kind or number of spaces between
   words, spaces at either end, invisible characters or how an accent is encoded. Case tells them
   apart, and so does a look-alike letter from another alphabet. Wherever a name is referred to, it has
