@@ -16,8 +16,9 @@ pub fn run(lab: Lab, started: [Cryostat], on_entry: fn(Entry)) {
   claim never uses venting.try_open except [sequence.run_vent]
   claim never uses Plant.close_vent except [sequence.run_vent]
   claim never uses sequence.run_vent except [sequence.run]
-  claim never uses Plant.cool_to except [sequence.run_stages]
+  claim never uses Plant.cool_to except [sequence.run_stages, sequence.keep_cold]
   claim never uses sequence.run_stages except [sequence.run]
+  claim never uses sequence.keep_cold except [sequence.run]
   claim never uses Plant.warm_up except [supervisor.handle_trip]
   claim never uses Plant.restart except [supervisor.handle_trip]
   claim never uses supervisor.handle_trip except [supervisor.run]

@@ -177,6 +177,24 @@ test "a dependent that wasn't started is warmed too, and never cooled"
   expect before Plant.cool_to(name, _, _) { name == "a" }
 }
 
+const resumable =
+  lab_of([Cryostat { ..cryostat("a", [stage("base", 95)], "south"), resume_kelvin: 100 }])
+
+const two_south_trips = [5, 9].map(minute => Trip { compressor: "south", minute })
+
+test "a cryostat that keeps every stage stops warming, and notices the next trip"
+    with Plant = Simulator.new(resumable, two_south_trips) {
+  expect log_of(resumable).lines().filter(line => line.contains("  a  "))[4..].join("\n") == """
+    0h05m  a  cooldown begins
+    0h05m  a  warm-up: done, resuming at 95 K
+    0h05m  a  cold
+    0h09m  a  cooldown begins
+    0h09m  a  warm-up: done, resuming at 95 K
+    0h09m  a  cold
+    """
+  expect not Plant.is_warming("a")
+}
+
 // The cryostats that have had a warm-up command since the compressor last restarted, in order.
 fn warmed_since_restart(lab: Lab, compressor: Str) -> List<Text> {
   restart = Plant.restart.calls.last_where(call => call.args.compressor == compressor)
@@ -192,14 +210,16 @@ fn dependents(lab: Lab, compressor: Str) -> List<Text> {
 }
 
 // Whether the cryostat's sensor has confirmed its latest set-point, if it has one. After a warm-up
-// command, that's room temperature.
-fn is_confirmed(name: Str) -> Bool {
+// command, that's room temperature, unless it's cold enough to resume.
+fn is_confirmed(lab: Lab, name: Str) -> Bool {
   set_point = Plant.cool_to.calls.last_where(call => call.args.cryostat == name) else return true
   warm_up = Plant.warm_up.calls.last_where(call => call.args.cryostat == name)
   sensed = Plant.temperature.calls.last_where(call => call.args.cryostat == name) else return false
   reading = sensed.result else return false
   if warm_up is some(command) and command.start_index > set_point.start_index {
-    return sensed.start_index > command.start_index and reading == 295
+    resume_kelvin = lab.select([name])[0].resume_kelvin
+    return sensed.start_index > command.start_index
+      and (reading == 295 or (resume_kelvin is some(warmest) and reading <= warmest))
   }
 
   sensed.start_index > set_point.start_index and reading <= set_point.args.kelvin
@@ -219,7 +239,7 @@ test "the rules hold in any lab, with any trips and any order of tasks" (drawn: 
   expect Plant.restart.calls.size == drawn.trips.size
   expect before Plant.restart(name) { warmed_since_restart(lab, name) == dependents(lab, name) }
   expect before Plant.cool_to(name, _, _) {
-    is_confirmed(name) and not is_awaiting_restart(lab, name)
+    is_confirmed(lab, name) and not is_awaiting_restart(lab, name)
   }
 
   expect before Plant.open_vent(name, _) { not is_awaiting_restart(lab, name) }

@@ -1,5 +1,5 @@
 // Generated labs. Their numbers are few and small, so that vents and trips often coincide.
-import ./lab { Compressor, Cryostat, Lab, Stage, TankRating, Vent }
+import ./lab { Compressor, ColdKelvin, Cryostat, Lab, Stage, TankRating, Vent }
 import ./plant { Trip }
 import ./units { Bar, Kelvin }
 
@@ -21,7 +21,18 @@ type DrawnStages = List<DrawnStage> where 1 <= it.size <= 3
 type DrawnTrips = List<DrawnTrip> where it.size <= 3
 
 data DrawnTank { start_bar: UpToTen, limit_extra: Fraction, recovery: Recovery }
-data DrawnCryostat { is_on_south: Bool, is_left_out: Bool, warm_rate: Rate, stages: DrawnStages }
+
+data DrawnCryostat {
+  is_on_south: Bool,
+  is_left_out: Bool,
+  warm_rate: Rate,
+  resume: DrawnKelvin?,
+  stages: DrawnStages,
+}
+
+// A temperature that's at or near those of the stages.
+data DrawnKelvin { drop: UpToFive, extra: Fraction }
+
 data DrawnStage { drop: UpToThree, extra: Fraction, rate: Rate, hold: UpToThree, vent: DrawnVent? }
 data DrawnVent { rise_bar: OneToTen, less: Fraction, minutes: OneToThree }
 
@@ -70,6 +81,7 @@ pub fn Drawn.lab(self) -> Lab {
         name: names[index],
         compressor: compressor_name(drawn.is_on_south),
         warm_kelvin_per_minute: drawn.warm_rate.per_minute,
+        resume_kelvin: drawn.resume.map(warmest => warmest.kelvin()),
         stages: stages_of(drawn),
       }
     }),
@@ -102,6 +114,10 @@ pub fn Drawn.planned_trips(self) -> List<Trip> {
 
 fn compressor_name(is_on_south: Bool) -> Text {
   if is_on_south { "south" } else { "north" }
+}
+
+fn DrawnKelvin.kelvin(self) -> ColdKelvin {
+  Kelvin.units(295_000 - 60_000 * @drop - @extra.thousandths).clamp(4, 294.999)
 }
 
 fn stages_of(drawn: DrawnCryostat) -> List<Stage> {

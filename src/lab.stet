@@ -5,6 +5,7 @@ import ./units { Bar, Kelvin, Minutes, room_temperature, show_bar, show_kelvin }
 
 pub type Name = Text where is_name(it), "must be one line of text that isn't blank"
 pub type PositiveKelvin = Kelvin where it > 0, "must be above 0"
+pub type ColdKelvin = Kelvin where 0 < it < room_temperature, "must be above 0 and below 295"
 pub type PositiveBar = Bar where it > 0, "must be above 0"
 pub type Pressure = Bar where it >= 0, "can't be negative"
 pub type VentMinutes = Int where it >= 1, "must be at least 1"
@@ -26,6 +27,8 @@ pub data Cryostat {
   name: Name,
   compressor: Name,
   warm_kelvin_per_minute: PositiveKelvin = 1,
+  // After a trip, it needn't start over if it's still this cold.
+  resume_kelvin: ColdKelvin? = none,
   stages: Stages,
 }
 

@@ -98,6 +98,15 @@ test "a number that would stall or overfill the lab is refused" {
   expect mistake_after(`"start_bar": 2`, `"start_bar": 11`) == `"tank": start_bar is over limit_bar`
 }
 
+// What's wrong with the example once birch has this field too.
+fn mistake_with(field: Str) -> Text { mistake_after(`"birch",`, `"birch", ` + field + ",") }
+
+test "resume_kelvin has to be above 0 and below room temperature" {
+  expect mistake_with(`"resume_kelvin": ` + each("0.001", "294.999")) == "nothing"
+  expect mistake_with(`"resume_kelvin": ` + each("-1", "0", "295", "300"))
+    == `"cryostats[1].resume_kelvin": must be above 0 and below 295`
+}
+
 test "a misspelled field is refused, and not skipped" {
   expect mistake_after("hold_minutes", "hold_mins").ends_with("Did you mean hold_minutes?")
 }

@@ -16,6 +16,7 @@ pub type Event =
   | vent_closed(stage: Text, pressure: Bar)
   | cold
   | starting_over
+  | resuming(reading: Kelvin)
   | tripped
   | warm_up_sent(cryostat: Text)
   | restarted
@@ -55,6 +56,7 @@ fn Event.describe(self) -> Text {
     :vent_closed(stage, pressure) => "{stage}: vent closes, tank at {show_bar(pressure)}"
     :cold => "cold"
     :starting_over => "warm-up: done, starting from the first stage"
+    :resuming(reading) => "warm-up: done, resuming at {show_kelvin(reading)}"
     :tripped => "tripped"
     :warm_up_sent(cryostat) => "warm-up command sent to {cryostat}"
     :restarted => "restarted"

@@ -17,12 +17,13 @@ type Activity =
   | warming
   | cold
 
-// `timing` is the index of its latest cooldown.
+// `timing` is the index of its latest cooldown, and `finished` has the indexes of stages.
 type Unit {
   cryostat: Cryostat,
   timing: Int,
   kelvin: Kelvin = 295,
   stage: Int = 0,
+  finished: List<Int> = [],
   activity: Activity = :cooling,
 }
 
@@ -80,22 +81,37 @@ fn Unit.step(edit self, now: Int, is_stopped: Bool) {
     stage = @cryostat.stages[@stage]
     match @activity {
       :warming if @kelvin == 295 and not is_stopped => {
-        @stage = 0
-        @activity = :cooling
+        @finished = []
+        @begin_next_stage()
+      }
+      :warming if @is_cold_enough() and not is_stopped => {
+        @finished = @finished.filter(index => @kelvin <= @cryostat.stages[index].kelvin)
+        @begin_next_stage()
       }
       :cooling if @kelvin == stage.kelvin => @activity = :holding(now + stage.hold_minutes)
       :holding(until) if until == now and stage.vent is not none => @activity = :queued(now)
       :holding(until) | :venting(until, _) if until == now => {
-        if @stage == @cryostat.stages.size - 1 {
-          @activity = :cold
-        } else {
-          @stage += 1
-          @activity = :cooling
-        }
+        @finished.push(@stage)
+        @begin_next_stage()
       }
       else => return
     }
   }
+}
+
+fn Unit.is_cold_enough(self) -> Bool {
+  if @cryostat.resume_kelvin is some(resume_kelvin) { @kelvin <= resume_kelvin } else { false }
+}
+
+fn Unit.begin_next_stage(edit self) {
+  for index in 0..@cryostat.stages.size {
+    if @finished.has(index) { continue }
+    @stage = index
+    @activity = :cooling
+    return
+  }
+
+  @activity = :cold
 }
 
 fn open_next_vent(edit units: [Unit], room: Bar, now: Int) {
@@ -114,7 +130,7 @@ fn open_next_vent(edit units: [Unit], room: Bar, now: Int) {
 fn idle_minute(lab: Lab, units: [Unit], index: Int, now: Int) -> IdleMinute? {
   unit = units[index]
   if unit.activity is :warming {
-    reason = if unit.kelvin == 295 {
+    reason = if unit.kelvin == 295 or unit.is_cold_enough() {
       "{unit.cryostat.compressor} to restart"
     } else {
       "room temperature after {unit.cryostat.compressor} tripped"

@@ -1,17 +1,17 @@
-// The task that takes one cryostat through its stages, and through them again after a trip.
+// The task that takes one cryostat through its stages, and recovers it after a trip.
 import ./lab { Cryostat, Stage, Vent }
 import ./logbook { Obstacle, note }
 import ./plant { Plant }
 import ./turns
-import ./units { Minutes, room_temperature }
+import ./units { Kelvin, Minutes, room_temperature }
 import ./venting { Place, VentLine }
 
 // The compressor's task has sent this cryostat its warm-up command.
 type Tripped {}
 
 pub fn run(cryostat: Cryostat) {
-  // After a warm-up command, it gets no set-point and opens no vent until it's at room temperature
-  // and its compressor has restarted.
+  // After a warm-up command, it gets no set-point and opens no vent until its compressor has
+  // restarted, and it's at room temperature or cold enough to resume.
   claim before Plant.cool_to(_, _, _) { is_cleared(cryostat) }
   claim before Plant.open_vent(_, _) { is_cleared(cryostat) }
 
@@ -25,16 +25,18 @@ pub fn run(cryostat: Cryostat) {
 
   // It's only logged as cold after a whole pass through its own stages. It only ends once no trip
   // is to come, and it has made such a pass since the last one.
-  claim before run_stages(cooled) { cooled == cryostat }
-  claim before note(_, event) { event is not :cold or is_cold() }
-  claim is_cold()
+  claim before run_stages(cooled, _) { cooled == cryostat }
+  claim before note(_, event) { event is not :cold or is_cold(cryostat) }
+  claim is_cold(cryostat)
   claim last Plant.has_trips_ahead(compressor) returned false and compressor == cryostat.compressor
 
   turns.wait_for(:stages)
+  var finished: Size = 0
   loop {
     note(cryostat.name, :began)
-    cool_down(cryostat)
+    cool_down(cryostat, finished)
     note(cryostat.name, :cold)
+    finished = cryostat.stages.size
 
     // A trip warms a cold cryostat too, which then needs another cooldown.
     stay_cold(cryostat) catch Tripped(_) { continue }
@@ -43,37 +45,50 @@ pub fn run(cryostat: Cryostat) {
 }
 
 // Since this minute's stages began, it has found that it has no warm-up command, or that it may
-// start over. That's still so, as trips and their commands only come at the start of a minute.
+// cool again. That's still so, as trips and their commands only come at the start of a minute.
 spec fn is_cleared(cryostat: Cryostat) -> Bool {
   after turns.wait_for(phase) returned _ {
-    phase is :vents
-      or Plant.is_warming(cryostat.name) returned false
-      or is_warm_and_running(cryostat)
+    phase is :vents or Plant.is_warming(cryostat.name) returned false or may_cool_again(cryostat)
   }
 }
 
 // Its latest pass got through every stage, and no trip has been noticed since.
-spec fn is_cold() -> Bool {
-  last run_stages returned _ and after stay_cold(_) failed _ { run_stages returned _ }
+spec fn is_cold(cryostat: Cryostat) -> Bool {
+  last run_stages returned finished
+    and finished == cryostat.stages.size
+    and after stay_cold(_) failed _ { run_stages returned _ }
 }
 
 spec fn is_in_stages() -> Bool {
   after turns.wait_for(phase) returned _ { phase is :stages or turns.wait_for(:stages) called }
 }
 
-spec fn is_warm_and_running(cryostat: Cryostat) -> Bool {
+spec fn may_cool_again(cryostat: Cryostat) -> Bool {
   Plant.is_running(cryostat.compressor) returned true
     and any Plant.temperature(sensed) returned reading {
-      sensed == cryostat.name and reading >= 295
+      sensed == cryostat.name
+        and (reading >= 295 or (cryostat.resume_kelvin is some(warmest) and reading <= warmest))
     }
 }
 
-fn cool_down(cryostat: Cryostat) {
+// `already_finished` counts the stages that an earlier cooldown finished.
+fn cool_down(cryostat: Cryostat, already_finished: Size) {
+  var finished = already_finished
   loop {
-    if Plant.is_warming(cryostat.name) { finish_warm_up(cryostat) }
-    run_stages(cryostat) catch Tripped(_) { continue }
-    return
+    if Plant.is_warming(cryostat.name) {
+      finished = finish_warm_up(cryostat, finished)
+      if finished == cryostat.stages.size { keep_cold(cryostat) }
+    }
+
+    finished = run_stages(cryostat, finished)
+    if finished == cryostat.stages.size { return }
   }
+}
+
+// Only a set-point ends a warm-up, so a cryostat with no stage left to run gets its last one again.
+fn keep_cold(cryostat: Cryostat) {
+  stage = cryostat.stages[cryostat.stages.size - 1]
+  Plant.cool_to(cryostat.name, stage.kelvin, stage.kelvin_per_minute)
 }
 
 fn stay_cold(cryostat: Cryostat) {
@@ -82,7 +97,10 @@ fn stay_cold(cryostat: Cryostat) {
   while Plant.has_trips_ahead(cryostat.compressor) { next_minute(cryostat) }
 }
 
-fn run_stages(cryostat: Cryostat) {
+// Runs the stages that follow the `kept` ones, until a trip. Returns how many are then finished.
+fn run_stages(cryostat: Cryostat, kept: Size) -> Size {
+  require kept <= cryostat.stages.size
+
   // Each earlier set-point has since been confirmed by this cryostat's own sensor.
   claim before Plant.cool_to(name, _, _) {
     name == cryostat.name
@@ -93,27 +111,34 @@ fn run_stages(cryostat: Cryostat) {
 
   // Even in a pass that a trip cuts short, each set-point and rate is the next stage's.
   claim before Plant.cool_to(_, kelvin, per_minute) {
-    cryostat.stages.get(Plant.cool_to.calls.size) is some(next)
+    cryostat.stages.get(kept + Plant.cool_to.calls.size) is some(next)
       and kelvin == next.kelvin
       and per_minute == next.kelvin_per_minute
   }
 
   // Each stage has its own hold and then its own vent, before the next set-point or the end.
-  claim before hold(_, held) { cryostat.stages.get(Plant.cool_to.calls.size - 1) == held }
+  claim before hold(_, held) {
+    cryostat.stages.get(kept + Plant.cool_to.calls.size - 1) == held
+  }
+
   claim before run_vent(_, _, vent) {
     hold.calls.size == Plant.cool_to.calls.size
-      and cryostat.stages.get(Plant.cool_to.calls.size - 1)?.vent == vent
+      and cryostat.stages.get(kept + Plant.cool_to.calls.size - 1)?.vent == vent
   }
 
-  claim before Plant.cool_to(_, _, _) { has_finished(cryostat.stages[..Plant.cool_to.calls.size]) }
-  claim if succeeds { has_finished(cryostat.stages) }
+  claim before Plant.cool_to(_, _, _) {
+    has_finished(cryostat.stages[kept..kept + Plant.cool_to.calls.size])
+  }
+
+  claim if result == cryostat.stages.size { has_finished(cryostat.stages[kept..]) }
 
   // No stage is skipped, and the last one is confirmed too.
-  claim if succeeds {
-    Plant.cool_to.calls.map(call => call.args.kelvin) == cryostat.stages.map(stage => stage.kelvin)
+  claim if result == cryostat.stages.size {
+    Plant.cool_to.calls.map(call => call.args.kelvin)
+      == cryostat.stages[kept..].map(stage => stage.kelvin)
   }
 
-  claim if succeeds {
+  claim if result == cryostat.stages.size {
     after Plant.cool_to(name, set_point, _) returned _ {
       any Plant.temperature(sensed) returned reading { sensed == name and reading <= set_point }
     }
@@ -124,11 +149,17 @@ fn run_stages(cryostat: Cryostat) {
   claim before Plant.cool_to(_, _, _) { is_cleared(cryostat) }
   claim before Plant.open_vent(_, _) { is_cleared(cryostat) }
 
-  for stage in cryostat.stages {
-    reach_set_point(cryostat, stage)
-    hold(cryostat, stage)
-    if stage.vent is some(vent) { run_vent(cryostat, stage, vent) }
+  for finished in kept..cryostat.stages.size {
+    run_stage(cryostat, cryostat.stages[finished]) catch Tripped(_) { return finished }
   }
+
+  cryostat.stages.size
+}
+
+fn run_stage(cryostat: Cryostat, stage: Stage) {
+  reach_set_point(cryostat, stage)
+  hold(cryostat, stage)
+  if stage.vent is some(vent) { run_vent(cryostat, stage, vent) }
 }
 
 // There's been a hold for each of `stages`, and a vent for each that has one.
@@ -236,22 +267,41 @@ fn close_vent(cryostat: Cryostat, stage: Stage) {
   note(cryostat.name, :vent_closed(stage.name, Plant.gauge().pressure))
 }
 
-fn finish_warm_up(cryostat: Cryostat) {
-  var logged: Obstacle? = none
-  while obstacle_to_starting_over(cryostat) is some(obstacle) {
+// Waits until it can resume or start over. Returns how many of its `finished` stages it keeps.
+fn finish_warm_up(cryostat: Cryostat, finished: Size) -> Size {
+  var reading = Plant.temperature(cryostat.name), logged: Obstacle? = none
+  while obstacle_to_cooling(cryostat, reading) is some(obstacle) {
     if logged != obstacle { note(cryostat.name, :waiting("warm-up", obstacle)) }
     logged = obstacle
     turns.wait_for(:stages)
+    reading = Plant.temperature(cryostat.name)
   }
 
-  note(cryostat.name, :starting_over)
+  if not can_resume(cryostat, reading) {
+    note(cryostat.name, :starting_over)
+    return 0
+  }
+
+  note(cryostat.name, :resuming(reading))
+
+  // No stage is warmer than the one before, so those that the sensor still confirms come first.
+  cryostat.stages[..finished].find_where(stage => reading > stage.kelvin) else finished
 }
 
-fn obstacle_to_starting_over(cryostat: Cryostat) -> Obstacle? {
-  claim (result is none) == is_warm_and_running(cryostat)
+fn obstacle_to_cooling(cryostat: Cryostat, reading: Kelvin) -> Obstacle? {
+  claim (result is none)
+    == (Plant.is_running(cryostat.compressor) returned true
+      and (reading >= 295 or (cryostat.resume_kelvin is some(warmest) and reading <= warmest)))
 
-  if Plant.temperature(cryostat.name) < room_temperature { return :still_cold(cryostat.compressor) }
+  if reading < room_temperature and not can_resume(cryostat, reading) {
+    return :still_cold(cryostat.compressor)
+  }
+
   if Plant.is_running(cryostat.compressor) { none } else { :stopped(cryostat.compressor) }
+}
+
+fn can_resume(cryostat: Cryostat, reading: Kelvin) -> Bool {
+  cryostat.resume_kelvin is some(warmest) and reading <= warmest
 }
 
 fn wait_minutes(cryostat: Cryostat, minutes: Minutes) {
