@@ -199,7 +199,7 @@ fn run_vent(cryostat: Cryostat, stage: Stage, vent: Vent) {
   claim before Plant.open_vent(name, opened) {
     opened == vent
       and not Plant.open_vent called
-      and any VentLine.join(asker, _) returned joined {
+      and any VentLine.join(asker, _, _) returned joined {
         asker == cryostat.name and name == joined.cryostat
       }
   }
@@ -208,14 +208,14 @@ fn run_vent(cryostat: Cryostat, stage: Stage, vent: Vent) {
     name == cryostat.name and Plant.open_vent called and not Plant.close_vent called
   }
 
-  // Its place in the line is by the current minute.
-  claim before VentLine.join(_, asked_at) {
-    last Plant.now returned asked_at and turns.wait_for never called
+  // Its place in the line is a stage's, by the current minute.
+  claim before VentLine.join(_, kind, asked_at) {
+    kind is :stage and last Plant.now returned asked_at and turns.wait_for never called
   }
 
   // Even after a trip, it leaves neither its vent open nor its place in the line taken.
   claim after Plant.open_vent(_, _) returned _ { Plant.close_vent called }
-  claim after VentLine.join(_, _) returned joined { VentLine.leave(joined) called }
+  claim after VentLine.join(_, _, _) returned joined { VentLine.leave(joined) called }
 
   // Otherwise the vent stays open for its own minutes.
   claim if succeeds { Plant.open_vent called }
@@ -237,14 +237,12 @@ fn run_vent(cryostat: Cryostat, stage: Stage, vent: Vent) {
   claim is_in_stages()
   claim if succeeds { is_cleared(cryostat) }
 
-  place = VentLine.join(cryostat.name, Plant.now())
+  place = VentLine.join(cryostat.name, :stage, Plant.now())
   with_cleanup(
     () => VentLine.leave(place),
-    () => {
-      open_vent_when_clear(cryostat, stage, place, vent)
-      with_cleanup(() => close_vent(cryostat, stage), () => wait_minutes(cryostat, vent.minutes))
-    },
+    () => open_vent_when_clear(cryostat, stage, place, vent),
   )
+  with_cleanup(() => close_vent(cryostat, stage), () => wait_minutes(cryostat, vent.minutes))
 }
 
 fn open_vent_when_clear(cryostat: Cryostat, stage: Stage, place: Place, vent: Vent) {

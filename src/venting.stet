@@ -7,16 +7,22 @@ import ./units { Minutes }
 
 pub shared port VentLine = Line { join, leave, ahead_of }
 
-// The cryostats that have asked to vent and haven't finished. Nobody may pass, or a stream of small
-// vents could keep the tank too full for a large one. `ranks` has the declared order, for ties.
+// The cryostats that are waiting to vent. Nobody may pass, or a stream of small vents could keep
+// the tank too full for a large one. `ranks` has the declared order, for ties.
+//
+// A cryostat leaves as its vent opens, so that a boil-off can't get between it and those behind it.
 pub type Line { ranks: Map<Text, Int>, places: List<Place> = [] }
   claim every j in 0..@places.size {
     every i in 0..j { not @places[j].is_ahead_of(@places[i]) }
   }
 
-pub type Place { pub readonly cryostat: Text, asked_at: Minutes, rank: Int }
+// These are in the order that they go in the line.
+pub type VentKind = boil_off | stage
+
+pub type Place { pub readonly cryostat: Text, kind: VentKind, asked_at: Minutes, rank: Int }
 
 spec fn Place.is_ahead_of(self, other: Place) -> Bool {
+  if @kind != other.kind { return @kind is :boil_off }
   @asked_at < other.asked_at or (@asked_at == other.asked_at and @rank < other.rank)
 }
 
@@ -64,13 +70,13 @@ fn obstacle_to(vent: Vent, gauge: Gauge) -> Obstacle? {
   if gauge.pressure > highest_start { :tank_above(highest_start) } else { none }
 }
 
-fn Line.join(edit self, cryostat: Str, asked_at: Minutes) -> Place {
-  claim result.cryostat == cryostat and result.asked_at == asked_at
+fn Line.join(edit self, cryostat: Str, kind: VentKind, asked_at: Minutes) -> Place {
+  claim result.cryostat == cryostat and result.kind == kind and result.asked_at == asked_at
   claim @ranks.get(cryostat) == result.rank
   claim is_permutation(@places, old @places + [result])
 
   rank = @ranks.get(cryostat) else panic("the cryostat is one of the lab's")
-  place = Place { cryostat, asked_at, rank }
+  place = Place { cryostat, kind, asked_at, rank }
   @places.insert(@count_ahead(place), place)
   place
 }
@@ -90,5 +96,7 @@ fn Line.ahead_of(self, place: Place) -> Text? {
 }
 
 fn Line.count_ahead(self, place: Place) -> Size {
-  @places.partition_point(other => (other.asked_at, other.rank) < (place.asked_at, place.rank))
+  @places.partition_point(other => other.order() < place.order())
 }
+
+fn Place.order(self) -> (Int, Minutes, Int) { (Int(@kind), @asked_at, @rank) }

@@ -13,18 +13,28 @@ test "a vent may fill the tank exactly to its limit, and no further" {
 }
 
 test "the line goes by who asked first, and then by the declared order" {
-  b = VentLine.join("b", 5)
-  tied = VentLine.join("a", 5)
+  b = VentLine.join("b", :stage, 5)
+  tied = VentLine.join("a", :stage, 5)
   expect VentLine.ahead_of(tied) is none and VentLine.ahead_of(b) == "a"
 
   VentLine.leave(tied)
-  later = VentLine.join("a", 6)
+  later = VentLine.join("a", :stage, 6)
   expect VentLine.ahead_of(b) is none and VentLine.ahead_of(later) == "b"
+}
+
+test "a boil-off goes ahead of a stage's vent, and behind an earlier boil-off" {
+  waiting = VentLine.join("a", :stage, 0)
+  first = VentLine.join("b", :boil_off, 5)
+  expect VentLine.ahead_of(first) is none and VentLine.ahead_of(waiting) == "b"
+
+  VentLine.leave(waiting)
+  second = VentLine.join("a", :boil_off, 6)
+  expect VentLine.ahead_of(first) is none and VentLine.ahead_of(second) == "b"
 }
 
 test "an open vent holds back even the first in line" {
   Plant.open_vent("b", Vent { rise_bar: 1, minutes: 1 })
-  place = VentLine.join("a", 0)
+  place = VentLine.join("a", :stage, 0)
   expect try_open(place, six_bar) == :behind("b")
 
   Plant.close_vent("b")
