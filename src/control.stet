@@ -13,9 +13,10 @@ import ./venting { Line, VentLine }
 pub fn run(lab: Lab, started: [Cryostat], on_entry: fn(Entry)) {
   // Each command is only reached through the functions that have the claims about it.
   claim never uses Plant.open_vent except [venting.try_open]
-  claim never uses venting.try_open except [sequence.run_vent]
-  claim never uses Plant.close_vent except [sequence.run_vent]
+  claim never uses venting.try_open except [sequence.run_vent, sequence.run_boil_off]
+  claim never uses Plant.close_vent except [sequence.run_vent, sequence.run_boil_off]
   claim never uses sequence.run_vent except [sequence.run]
+  claim never uses sequence.run_boil_off except [sequence.run]
   claim never uses Plant.cool_to except [sequence.run_stages, sequence.keep_cold]
   claim never uses sequence.run_stages except [sequence.run]
   claim never uses sequence.keep_cold except [sequence.run]

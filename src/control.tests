@@ -230,6 +230,19 @@ fn is_awaiting_restart(lab: Lab, name: Str) -> Bool {
   lab.compressors.any(compressor => warmed_since_restart(lab, compressor.name).has(name))
 }
 
+// Whether that's the cryostat's boil-off, and it has opened no other vent since its last set-point
+// and the warm-up command that followed.
+fn is_first_boil_off(lab: Lab, name: Str, vent: Vent) -> Bool {
+  set_point = Plant.cool_to.calls.last_where(call => call.args.cryostat == name) else return false
+  warm_up = Plant.warm_up.calls.first_where(
+    call => call.args.cryostat == name and call.start_index > set_point.start_index
+  ) else return false
+  lab.select([name])[0].boil_off?.vent() == vent
+    and not Plant.open_vent.calls.any(
+      call => call.args.cryostat == name and call.start_index > warm_up.start_index
+    )
+}
+
 test "the rules hold in any lab, with any trips and any order of tasks" (drawn: Drawn)
     with Plant = Simulator.new(drawn.lab(), drawn.planned_trips()) {
   lab = drawn.lab()
@@ -242,7 +255,10 @@ test "the rules hold in any lab, with any trips and any order of tasks" (drawn: 
     is_confirmed(lab, name) and not is_awaiting_restart(lab, name)
   }
 
-  expect before Plant.open_vent(name, _) { not is_awaiting_restart(lab, name) }
+  expect before Plant.open_vent(name, vent) {
+    not is_awaiting_restart(lab, name) or is_first_boil_off(lab, name, vent)
+  }
+
   expect started.all(cooled => Plant.temperature(cooled.name) == cooled.stages.last()?.kelvin)
   expect Plant.gauge().open_vents.is_empty()
 }

@@ -1,5 +1,5 @@
 // Generated labs. Their numbers are few and small, so that vents and trips often coincide.
-import ./lab { Compressor, ColdKelvin, Cryostat, Lab, Stage, TankRating, Vent }
+import ./lab { BoilOff, ColdKelvin, Compressor, Cryostat, Lab, Stage, TankRating, Vent }
 import ./plant { Trip }
 import ./units { Bar, Kelvin }
 
@@ -27,6 +27,7 @@ data DrawnCryostat {
   is_left_out: Bool,
   warm_rate: Rate,
   resume: DrawnKelvin?,
+  boil_off: (DrawnKelvin, DrawnVent)?,
   stages: DrawnStages,
 }
 
@@ -82,6 +83,7 @@ pub fn Drawn.lab(self) -> Lab {
         compressor: compressor_name(drawn.is_on_south),
         warm_kelvin_per_minute: drawn.warm_rate.per_minute,
         resume_kelvin: drawn.resume.map(warmest => warmest.kelvin()),
+        boil_off: drawn.boil_off.map(((at, gas)) => boil_off_of(at, gas.vent())),
         stages: stages_of(drawn),
       }
     }),
@@ -120,6 +122,14 @@ fn DrawnKelvin.kelvin(self) -> ColdKelvin {
   Kelvin.units(295_000 - 60_000 * @drop - @extra.thousandths).clamp(4, 294.999)
 }
 
+fn DrawnVent.vent(self) -> Vent {
+  Vent { rise_bar: Bar.units(@rise_bar * 1000 - @less.thousandths), minutes: @minutes }
+}
+
+fn boil_off_of(at: DrawnKelvin, vent: Vent) -> BoilOff {
+  BoilOff { kelvin: at.kelvin(), rise_bar: vent.rise_bar, minutes: vent.minutes }
+}
+
 fn stages_of(drawn: DrawnCryostat) -> List<Stage> {
   var kelvin: Kelvin = 295
   List.filled_by(drawn.stages.size, index => {
@@ -130,10 +140,7 @@ fn stages_of(drawn: DrawnCryostat) -> List<Stage> {
       kelvin,
       kelvin_per_minute: step.rate.per_minute,
       hold_minutes: step.hold,
-      vent: step.vent.map(gas => Vent {
-        rise_bar: Bar.units(gas.rise_bar * 1000 - gas.less.thousandths),
-        minutes: gas.minutes,
-      }),
+      vent: step.vent.map(gas => gas.vent()),
     }
   })
 }

@@ -29,6 +29,7 @@ pub data Cryostat {
   warm_kelvin_per_minute: PositiveKelvin = 1,
   // After a trip, it needn't start over if it's still this cold.
   resume_kelvin: ColdKelvin? = none,
+  boil_off: BoilOff? = none,
   stages: Stages,
 }
 
@@ -43,6 +44,11 @@ pub data Stage {
 
 // `rise_bar` is how far the gas would raise the tank's pressure if none were recovered meanwhile.
 pub data Vent { rise_bar: PositiveBar, minutes: VentMinutes }
+
+// The vent that a cryostat owes each time it goes from `kelvin` or colder to warmer.
+pub data BoilOff { kelvin: ColdKelvin, rise_bar: PositiveBar, minutes: VentMinutes }
+
+pub fn BoilOff.vent(self) -> Vent { Vent { rise_bar: @rise_bar, minutes: @minutes } }
 
 Lab is Json
 
@@ -111,6 +117,7 @@ fn Lab.check_names(self) {
 // It has a compressor, no stage is warmer than where it starts, and each vent fits the empty tank.
 spec fn Lab.can_cool(self, cryostat: Cryostat) -> Bool {
   (any compressor in @compressors { compressor.name == cryostat.compressor })
+    and (if cryostat.boil_off is some(boil_off) { boil_off.rise_bar <= @tank.limit_bar })
     and every at, stage in cryostat.stages {
       stage.kelvin <= (if at == 0 { 295 } else { cryostat.stages[at - 1].kelvin })
         and if stage.vent is some(vent) { vent.rise_bar <= @tank.limit_bar }
@@ -124,6 +131,10 @@ fn Lab.check_cryostat(self, cryostat: Cryostat) {
     fail Mistake { message: "{cryostat.name}: there's no compressor named {cryostat.compressor}" }
   }
 
+  if cryostat.boil_off is some(boil_off) {
+    @check_vent("{cryostat.name}, boil_off", boil_off.vent())
+  }
+
   var previous = room_temperature
   for stage in cryostat.stages {
     place = "{cryostat.name}, stage {stage.name}"
@@ -134,14 +145,17 @@ fn Lab.check_cryostat(self, cryostat: Cryostat) {
       }
     }
 
-    // Such a vent would wait forever, and so would every vent behind it.
-    if stage.vent is some(vent) and vent.rise_bar > @tank.limit_bar {
-      fail Mistake {
-        message: "{place}: a vent of {show_bar(vent.rise_bar)} can never fit under the tank's "
-          + "limit of {show_bar(@tank.limit_bar)}",
-      }
-    }
-
+    if stage.vent is some(vent) { @check_vent(place, vent) }
     previous = stage.kelvin
+  }
+}
+
+// A vent that can't fit would wait forever, and so would every vent behind it.
+fn Lab.check_vent(self, place: Str, vent: Vent) {
+  if vent.rise_bar > @tank.limit_bar {
+    fail Mistake {
+      message: "{place}: a vent of {show_bar(vent.rise_bar)} can never fit under the tank's "
+        + "limit of {show_bar(@tank.limit_bar)}",
+    }
   }
 }

@@ -107,6 +107,26 @@ test "resume_kelvin has to be above 0 and below room temperature" {
     == `"cryostats[1].resume_kelvin": must be above 0 and below 295`
 }
 
+fn mistake_in_boil_off(kelvin: Str = "9", rise_bar: Str = "4", minutes: Str = "3") -> Text {
+  mistake_with(
+    "\"boil_off\": \{ \"kelvin\": {kelvin}, \"rise_bar\": {rise_bar}, \"minutes\": {minutes} }"
+  )
+}
+
+test "a boil-off's kelvin has to be above 0 and below room temperature" {
+  expect mistake_in_boil_off(kelvin: each("0.001", "294.999")) == "nothing"
+  expect mistake_in_boil_off(kelvin: each("-1", "0", "295"))
+    == `"cryostats[1].boil_off.kelvin": must be above 0 and below 295`
+}
+
+test "a boil-off has a vent's limits" {
+  expect mistake_in_boil_off(rise_bar: "10", minutes: "1") == "nothing"
+  expect mistake_in_boil_off(rise_bar: "10.001")
+    == "birch, boil_off: a vent of 10.001 bar can never fit under the tank's limit of 10 bar"
+  expect mistake_in_boil_off(rise_bar: "0") == `"cryostats[1].boil_off.rise_bar": must be above 0`
+  expect mistake_in_boil_off(minutes: "0") == `"cryostats[1].boil_off.minutes": must be at least 1`
+}
+
 test "a misspelled field is refused, and not skipped" {
   expect mistake_after("hold_minutes", "hold_mins").ends_with("Did you mean hold_minutes?")
 }

@@ -1,6 +1,6 @@
 // A plain version of the whole lab, to compare the program with. It's one loop over the minutes,
 // with no tasks, and shares only the lab's types with the program.
-import ./lab { Cryostat, Lab }
+import ./lab { Cryostat, Lab, Vent }
 import ./plant { Trip }
 import ./units { Bar, Kelvin }
 
@@ -17,13 +17,15 @@ type Activity =
   | warming
   | cold
 
-// `timing` is the index of its latest cooldown, and `finished` has the indexes of stages.
+// `timing` is the index of its latest cooldown, and `finished` has the indexes of stages. While
+// it owes a boil-off, that's what it's queued for or venting.
 type Unit {
   cryostat: Cryostat,
   timing: Int,
   kelvin: Kelvin = 295,
   stage: Int = 0,
   finished: List<Int> = [],
+  owes_boil_off: Bool = false,
   activity: Activity = :cooling,
 }
 
@@ -46,7 +48,7 @@ fn timings(lab: Lab, started: [Cryostat], trips: [Trip]) -> List<Timing> {
           found.push(Timing { cryostat: unit.cryostat.name, start: now })
         }
 
-        unit.activity = :warming
+        if not unit.owes_boil_off { unit.activity = :warming }
       }
 
       if unit.activity is :cold { continue }
@@ -80,6 +82,11 @@ fn Unit.step(edit self, now: Int, is_stopped: Bool) {
   loop {
     stage = @cryostat.stages[@stage]
     match @activity {
+      :warming if @owes_boil_off => @activity = :queued(now)
+      :venting(until, _) if until == now and @owes_boil_off => {
+        @owes_boil_off = false
+        @activity = :warming
+      }
       :warming if @kelvin == 295 and not is_stopped => {
         @finished = []
         @begin_next_stage()
@@ -116,14 +123,37 @@ fn Unit.begin_next_stage(edit self) {
 
 fn open_next_vent(edit units: [Unit], room: Bar, now: Int) {
   if units.any(unit => unit.activity is :venting(_, _)) { return }
-  for minute in 0..=now {
-    for edit unit in units {
-      if unit.activity != :queued(minute) { continue }
-      vent = unit.cryostat.stages[unit.stage].vent else panic("it's queued for a vent")
-      if vent.rise_bar <= room { unit.activity = :venting(now + vent.minutes, vent.rise_bar) }
-      return
+  first = line_for_tank(units, now).first() else return
+  (_, vent) = units[first].wanted_vent()
+  if vent.rise_bar <= room {
+    units[first].activity = :venting(now + vent.minutes, vent.rise_bar)
+  }
+}
+
+// The indexes of the units that are queued, in the order that they'll vent.
+fn line_for_tank(units: [Unit], now: Int) -> List<Int> {
+  var line = List<Int>()
+  for is_boil_off in [true, false] {
+    for minute in 0..=now {
+      for index, unit in units {
+        if unit.activity == :queued(minute) and unit.owes_boil_off == is_boil_off {
+          line.push(index)
+        }
+      }
     }
   }
+
+  line
+}
+
+// The vent that it's queued for, and its name in the summary.
+fn Unit.wanted_vent(self) -> (Text, Vent) {
+  if @owes_boil_off and @cryostat.boil_off is some(boil_off) {
+    return ("boil-off", Vent { rise_bar: boil_off.rise_bar, minutes: boil_off.minutes })
+  }
+
+  stage = @cryostat.stages[@stage]
+  (stage.name, stage.vent else panic("it's queued for a vent"))
 }
 
 // Why the unit at `index` spends this minute waiting, if it does.
@@ -140,26 +170,22 @@ fn idle_minute(lab: Lab, units: [Unit], index: Int, now: Int) -> IdleMinute? {
   }
 
   :queued(since) = unit.activity else return none
-  stage = unit.cryostat.stages[unit.stage]
-  vent = stage.vent else panic("it's queued for a vent")
-  reason = if just_ahead(units, index, since) is some(name) {
+  (stage, vent) = unit.wanted_vent()
+  reason = if just_ahead(units, index, now) is some(name) {
     "{name} to finish its vent"
   } else {
     "the tank to fall to {(lab.tank.limit_bar - vent.rise_bar).text().without_trailing_zeros()} bar"
   }
 
-  IdleMinute { minute: now, stage: stage.name, reason, asked_at: since }
+  IdleMinute { minute: now, stage, reason, asked_at: since }
 }
 
-// Whoever vents last before the unit at `index`, which has been queued since that minute.
-fn just_ahead(units: [Unit], index: Int, since: Int) -> Text? {
+// Whoever vents last before the unit at `index`, which is queued.
+fn just_ahead(units: [Unit], index: Int, now: Int) -> Text? {
   var ahead: Text? = units.first_where(unit => unit.activity is :venting(_, _))?.cryostat.name
-  for minute in 0..=since {
-    for at, unit in units {
-      if unit.activity != :queued(minute) { continue }
-      if at == index { return ahead }
-      ahead = unit.cryostat.name
-    }
+  for at in line_for_tank(units, now) {
+    if at == index { return ahead }
+    ahead = units[at].cryostat.name
   }
 
   panic("it's in the line")
@@ -168,18 +194,23 @@ fn just_ahead(units: [Unit], index: Int, since: Int) -> Text? {
 // Returns the gas that it sent to the tank.
 fn Unit.pass_minute(edit self, now: Int) -> Bar {
   stage = @cryostat.stages[@stage]
-  match @activity {
-    :cooling => @kelvin = max(@kelvin - stage.kelvin_per_minute, stage.kelvin)
-    :warming => @kelvin = min(@kelvin + @cryostat.warm_kelvin_per_minute, 295)
-    :venting(until, gas_left) => {
-      gas = gas_left.div(until - now, :down)
-      @activity = :venting(until, gas_left - gas)
-      return gas
-    }
-    else => {}
+  was = @kelvin
+  if @activity is :cooling {
+    @kelvin = max(@kelvin - stage.kelvin_per_minute, stage.kelvin)
   }
 
-  0
+  if @activity is :warming or @owes_boil_off {
+    @kelvin = min(@kelvin + @cryostat.warm_kelvin_per_minute, 295)
+  }
+
+  if @cryostat.boil_off is some(boil_off) and was <= boil_off.kelvin and @kelvin > boil_off.kelvin {
+    @owes_boil_off = true
+  }
+
+  :venting(until, gas_left) = @activity else return 0
+  gas = gas_left.div(until - now, :down)
+  @activity = :venting(until, gas_left - gas)
+  gas
 }
 
 fn Timing.lines(self) -> List<Text> {

@@ -180,3 +180,48 @@ test "an instant restart keeps no stage that would end in the trip's minute" wit
 
   expect_output(described, "--trip north@0h05m", expected)
 }
+
+test "a boil-off splits the warm-up wait in two" with scenarios {
+  described = `
+    { "tank": { "limit_bar": 10, "recovery_bar_per_minute": 0.5 },
+      "compressors": [{ "name": "north", "restart_minutes": 10 }],
+      "cryostats": [
+        { "name": "alder", "compressor": "north", "warm_kelvin_per_minute": 2,
+          "resume_kelvin": 77, "boil_off": { "kelvin": 9, "rise_bar": 4, "minutes": 4 },
+          "stages": [
+            { "name": "precool", "kelvin": 75, "kelvin_per_minute": 22,
+              "vent": { "rise_bar": 2, "minutes": 2 } },
+            { "name": "base", "kelvin": 5, "kelvin_per_minute": 7 } ] } ] }
+    `
+
+  expected = """
+      0h00m  alder  cooldown begins
+      0h00m  alder  precool: set-point 75 K
+      0h10m  alder  precool: sensor confirms 75 K
+      0h10m  alder  precool: vent opens for 2 bar, tank at 0 bar
+      0h12m  alder  precool: vent closes, tank at 1 bar
+      0h12m  alder  base: set-point 5 K
+      0h22m  alder  base: sensor confirms 5 K
+      0h22m  alder  cold
+      1h00m  north  tripped
+      1h00m  north  warm-up command sent to alder
+      1h00m  alder  cooldown begins
+      1h00m  alder  warm-up: waiting for north to restart
+      1h03m  alder  boil-off: vent opens for 4 bar, tank at 0 bar
+      1h07m  alder  boil-off: vent closes, tank at 2 bar
+      1h07m  alder  warm-up: waiting for north to restart
+      1h10m  north  restarted
+      1h10m  alder  warm-up: done, resuming at 25 K
+      1h10m  alder  base: set-point 5 K
+      1h13m  alder  base: sensor confirms 5 K
+      1h13m  alder  cold
+
+    alder took 0h22m, from 0h00m to 0h22m, and never waited
+    alder took 0h13m, from 1h00m to 1h13m, and waited for 0h06m of that
+      warm-up: 0h03m from 1h00m, for north to restart
+      warm-up: 0h03m from 1h07m, for north to restart
+
+    """
+
+  expect_output(described, "--trip north@1h00m", expected)
+}

@@ -1,5 +1,5 @@
 // The task that takes one cryostat through its stages, and recovers it after a trip.
-import ./lab { Cryostat, Stage, Vent }
+import ./lab { BoilOff, Cryostat, Stage, Vent }
 import ./logbook { Obstacle, note }
 import ./plant { Plant }
 import ./turns
@@ -10,10 +10,10 @@ import ./venting { Place, VentLine }
 type Tripped {}
 
 pub fn run(cryostat: Cryostat) {
-  // After a warm-up command, it gets no set-point and opens no vent until its compressor has
-  // restarted, and it's at room temperature or cold enough to resume.
+  // After a warm-up command, it gets no set-point and opens no stage's vent until its compressor
+  // has restarted, and it's at room temperature or cold enough to resume.
   claim before Plant.cool_to(_, _, _) { is_cleared(cryostat) }
-  claim before Plant.open_vent(_, _) { is_cleared(cryostat) }
+  claim before run_vent(_, _, _) { is_cleared(cryostat) }
 
   // Its first command, a set-point, isn't before the first minute's stages. It only waits for a
   // minute's stages, or from there for the same minute's vents.
@@ -240,29 +240,39 @@ fn run_vent(cryostat: Cryostat, stage: Stage, vent: Vent) {
   place = VentLine.join(cryostat.name, :stage, Plant.now())
   with_cleanup(
     () => VentLine.leave(place),
-    () => open_vent_when_clear(cryostat, stage, place, vent),
+    () => open_vent_when_clear(stage.name, place, vent, () => next_minute(cryostat)),
   )
-  with_cleanup(() => close_vent(cryostat, stage), () => wait_minutes(cryostat, vent.minutes))
+  with_cleanup(() => close_vent(cryostat, stage.name), () => wait_minutes(cryostat, vent.minutes))
 }
 
-fn open_vent_when_clear(cryostat: Cryostat, stage: Stage, place: Place, vent: Vent) {
+// Unlike a stage's vent, this takes no notice of trips.
+fn run_boil_off(cryostat: Cryostat, boil_off: BoilOff) {
+  place = VentLine.join(cryostat.name, :boil_off, Plant.now())
+  open_vent_when_clear("boil-off", place, boil_off.vent(), () => turns.wait_for(:stages))
+  VentLine.leave(place)
+  for _ in 0..boil_off.minutes { turns.wait_for(:stages) }
+  close_vent(cryostat, "boil-off")
+}
+
+// `label` is what the log calls the vent, and `pass_minute` waits for the next minute's stages.
+fn open_vent_when_clear<E>(label: Str, place: Place, vent: Vent, pass_minute: fn() fails E) {
   var logged: Obstacle? = none
   loop {
     turns.wait_for(:vents)
     obstacle = venting.try_open(place, vent) else break
-    if logged != obstacle { note(cryostat.name, :waiting(stage.name, obstacle)) }
+    if logged != obstacle { note(place.cryostat, :waiting(label, obstacle)) }
     logged = obstacle
 
-    // After a trip, this leaves the line before anyone looks at who's in it.
-    next_minute(cryostat)
+    // After a trip, a stage's vent leaves the line here, before anyone looks at who's in it.
+    pass_minute()
   }
 
-  note(cryostat.name, :vent_opened(stage.name, vent.rise_bar, Plant.gauge().pressure))
+  note(place.cryostat, :vent_opened(label, vent.rise_bar, Plant.gauge().pressure))
 }
 
-fn close_vent(cryostat: Cryostat, stage: Stage) {
+fn close_vent(cryostat: Cryostat, label: Str) {
   Plant.close_vent(cryostat.name)
-  note(cryostat.name, :vent_closed(stage.name, Plant.gauge().pressure))
+  note(cryostat.name, :vent_closed(label, Plant.gauge().pressure))
 }
 
 // Waits until it can resume or start over. Returns how many of its `finished` stages it keeps.
@@ -272,7 +282,14 @@ fn finish_warm_up(cryostat: Cryostat, finished: Size) -> Size {
     if logged != obstacle { note(cryostat.name, :waiting("warm-up", obstacle)) }
     logged = obstacle
     turns.wait_for(:stages)
-    reading = Plant.temperature(cryostat.name)
+    previous = replace(edit reading, Plant.temperature(cryostat.name))
+    if cryostat.boil_off is some(boil_off) and previous <= boil_off.kelvin < reading {
+      run_boil_off(cryostat, boil_off)
+
+      // It has gone on warming, and any further wait is a new one.
+      reading = Plant.temperature(cryostat.name)
+      logged = none
+    }
   }
 
   if not can_resume(cryostat, reading) {
