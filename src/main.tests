@@ -43,6 +43,21 @@ test "a lab that can't be read is refused" with scenarios {
   })
 }
 
+test "a resume_kelvin or a boil-off that can't be used is refused" with scenarios {
+  (field, message) = each(
+    (`"resume_kelvin": 295`, `"cryostats[0].resume_kelvin": must be above 0 and below 295`),
+    (
+      `"boil_off": { "kelvin": 9, "rise_bar": 10.001, "minutes": 4 }`,
+      "alder, boil_off: a vent of 10.001 bar can never fit under the tank's limit of 10 bar",
+    ),
+  )
+
+  described = example.replace(`"alder",`, `"alder", ` + field + ",")
+  scenarios.run(main, autostart: false, files: [("lab.json", described)], () => {
+    expect run_command("lab.json") == refusal(message)
+  })
+}
+
 test "--trip trips a compressor" with scenarios {
   with_tool(() => {
     log = run_command("lab.json --trip south@1h --trip north@90m").stdout

@@ -225,3 +225,238 @@ test "a boil-off splits the warm-up wait in two" with scenarios {
 
   expect_output(described, "--trip north@1h00m", expected)
 }
+
+test "boil-offs pass a waiting vent, and a busy tank can cost a resume" with scenarios {
+  described = `
+    { "tank": { "limit_bar": 10, "recovery_bar_per_minute": 0.5 },
+      "compressors": [{ "name": "north", "restart_minutes": 5 },
+                      { "name": "south", "restart_minutes": 5 }],
+      "cryostats": [
+        { "name": "alder", "compressor": "south", "warm_kelvin_per_minute": 1,
+          "stages": [
+            { "name": "base", "kelvin": 95, "kelvin_per_minute": 100,
+              "vent": { "rise_bar": 8, "minutes": 8 } } ] },
+        { "name": "birch", "compressor": "south", "warm_kelvin_per_minute": 1,
+          "stages": [
+            { "name": "base", "kelvin": 95, "kelvin_per_minute": 100,
+              "vent": { "rise_bar": 6, "minutes": 2 } } ] },
+        { "name": "cedar", "compressor": "north", "warm_kelvin_per_minute": 2,
+          "resume_kelvin": 150, "boil_off": { "kelvin": 96, "rise_bar": 7, "minutes": 2 },
+          "stages": [
+            { "name": "base", "kelvin": 95, "kelvin_per_minute": 100 } ] },
+        { "name": "elm", "compressor": "north", "warm_kelvin_per_minute": 5,
+          "resume_kelvin": 110, "boil_off": { "kelvin": 96, "rise_bar": 1, "minutes": 1 },
+          "stages": [
+            { "name": "base", "kelvin": 95, "kelvin_per_minute": 100 } ] } ] }
+    `
+
+  expected = """
+      0h00m  alder  cooldown begins
+      0h00m  alder  base: set-point 95 K
+      0h00m  birch  cooldown begins
+      0h00m  birch  base: set-point 95 K
+      0h00m  cedar  cooldown begins
+      0h00m  cedar  base: set-point 95 K
+      0h00m  elm    cooldown begins
+      0h00m  elm    base: set-point 95 K
+      0h02m  alder  base: sensor confirms 95 K
+      0h02m  birch  base: sensor confirms 95 K
+      0h02m  cedar  base: sensor confirms 95 K
+      0h02m  cedar  cold
+      0h02m  elm    base: sensor confirms 95 K
+      0h02m  elm    cold
+      0h02m  alder  base: vent opens for 8 bar, tank at 0 bar
+      0h02m  birch  base: waiting for alder to finish its vent
+      0h04m  north  tripped
+      0h04m  north  warm-up command sent to cedar
+      0h04m  north  warm-up command sent to elm
+      0h04m  cedar  cooldown begins
+      0h04m  cedar  warm-up: waiting for north to restart
+      0h04m  elm    cooldown begins
+      0h04m  elm    warm-up: waiting for north to restart
+      0h05m  birch  base: waiting for elm to finish its vent
+      0h05m  cedar  boil-off: waiting for alder to finish its vent
+      0h05m  elm    boil-off: waiting for cedar to finish its vent
+      0h09m  north  restarted
+      0h10m  alder  base: vent closes, tank at 4 bar
+      0h10m  alder  cold
+      0h10m  cedar  boil-off: waiting for the tank to fall to 3 bar
+      0h12m  cedar  boil-off: vent opens for 7 bar, tank at 3 bar
+      0h14m  cedar  boil-off: vent closes, tank at 9 bar
+      0h14m  cedar  warm-up: done, resuming at 115 K
+      0h14m  cedar  base: set-point 95 K
+      0h14m  elm    boil-off: vent opens for 1 bar, tank at 9 bar
+      0h15m  cedar  base: sensor confirms 95 K
+      0h15m  cedar  cold
+      0h15m  elm    boil-off: vent closes, tank at 9.5 bar
+      0h15m  elm    warm-up: waiting for room temperature after north tripped
+      0h15m  birch  base: waiting for the tank to fall to 4 bar
+      0h26m  birch  base: vent opens for 6 bar, tank at 4 bar
+      0h28m  birch  base: vent closes, tank at 9 bar
+      0h28m  birch  cold
+      0h44m  elm    warm-up: done, starting from the first stage
+      0h44m  elm    base: set-point 95 K
+      0h46m  elm    base: sensor confirms 95 K
+      0h46m  elm    cold
+
+    alder took 0h10m, from 0h00m to 0h10m, and never waited
+    birch took 0h28m, from 0h00m to 0h28m, and waited for 0h24m of that
+      base: 0h03m from 0h02m, for alder to finish its vent
+      base: 0h10m from 0h05m, for elm to finish its vent
+      base: 0h11m from 0h15m, for the tank to fall to 4 bar
+    cedar took 0h02m, from 0h00m to 0h02m, and never waited
+    elm took 0h02m, from 0h00m to 0h02m, and never waited
+    cedar took 0h11m, from 0h04m to 0h15m, and waited for 0h08m of that
+      warm-up: 0h01m from 0h04m, for north to restart
+      boil-off: 0h05m from 0h05m, for alder to finish its vent
+      boil-off: 0h02m from 0h10m, for the tank to fall to 3 bar
+    elm took 0h42m, from 0h04m to 0h46m, and waited for 0h39m of that
+      warm-up: 0h01m from 0h04m, for north to restart
+      boil-off: 0h09m from 0h05m, for cedar to finish its vent
+      warm-up: 0h29m from 0h15m, for room temperature after north tripped
+
+    """
+
+  expect_output(described, "--trip north@0h04m", expected)
+}
+
+test "a further trip leaves a boil-off its open vent or its place" with scenarios {
+  described = `
+    { "tank": { "limit_bar": 10, "recovery_bar_per_minute": 1 },
+      "compressors": [{ "name": "north", "restart_minutes": 2 }],
+      "cryostats": [
+        { "name": "alder", "compressor": "north", "warm_kelvin_per_minute": 5,
+          "resume_kelvin": 60, "boil_off": { "kelvin": 5, "rise_bar": 4, "minutes": 6 },
+          "stages": [
+            { "name": "base", "kelvin": 5, "kelvin_per_minute": 145 } ] },
+        { "name": "birch", "compressor": "north", "warm_kelvin_per_minute": 145,
+          "boil_off": { "kelvin": 5, "rise_bar": 3, "minutes": 2 },
+          "stages": [
+            { "name": "base", "kelvin": 5, "kelvin_per_minute": 145 } ] } ] }
+    `
+
+  expected = """
+      0h00m  alder  cooldown begins
+      0h00m  alder  base: set-point 5 K
+      0h00m  birch  cooldown begins
+      0h00m  birch  base: set-point 5 K
+      0h02m  alder  base: sensor confirms 5 K
+      0h02m  alder  cold
+      0h02m  birch  base: sensor confirms 5 K
+      0h02m  birch  cold
+      0h10m  north  tripped
+      0h10m  north  warm-up command sent to alder
+      0h10m  north  warm-up command sent to birch
+      0h10m  alder  cooldown begins
+      0h10m  alder  warm-up: waiting for north to restart
+      0h10m  birch  cooldown begins
+      0h10m  birch  warm-up: waiting for room temperature after north tripped
+      0h11m  alder  boil-off: vent opens for 4 bar, tank at 0 bar
+      0h11m  birch  boil-off: waiting for alder to finish its vent
+      0h12m  north  restarted
+      0h14m  north  tripped
+      0h14m  north  warm-up command sent to alder
+      0h14m  north  warm-up command sent to birch
+      0h16m  north  restarted
+      0h17m  alder  boil-off: vent closes, tank at 0 bar
+      0h17m  alder  warm-up: done, resuming at 40 K
+      0h17m  alder  base: set-point 5 K
+      0h17m  birch  boil-off: vent opens for 3 bar, tank at 0 bar
+      0h18m  alder  base: sensor confirms 5 K
+      0h18m  alder  cold
+      0h19m  birch  boil-off: vent closes, tank at 1 bar
+      0h19m  birch  warm-up: done, starting from the first stage
+      0h19m  birch  base: set-point 5 K
+      0h21m  birch  base: sensor confirms 5 K
+      0h21m  birch  cold
+      0h40m  north  tripped
+      0h40m  north  warm-up command sent to alder
+      0h40m  north  warm-up command sent to birch
+      0h40m  alder  cooldown begins
+      0h40m  alder  warm-up: waiting for north to restart
+      0h40m  birch  cooldown begins
+      0h40m  birch  warm-up: waiting for room temperature after north tripped
+      0h41m  alder  boil-off: vent opens for 4 bar, tank at 0 bar
+      0h41m  birch  boil-off: waiting for alder to finish its vent
+      0h42m  north  restarted
+      0h47m  alder  boil-off: vent closes, tank at 0 bar
+      0h47m  alder  warm-up: done, resuming at 40 K
+      0h47m  alder  base: set-point 5 K
+      0h47m  birch  boil-off: vent opens for 3 bar, tank at 0 bar
+      0h48m  alder  base: sensor confirms 5 K
+      0h48m  alder  cold
+      0h49m  birch  boil-off: vent closes, tank at 1 bar
+      0h49m  birch  warm-up: done, starting from the first stage
+      0h49m  birch  base: set-point 5 K
+      0h51m  birch  base: sensor confirms 5 K
+      0h51m  birch  cold
+
+    alder took 0h02m, from 0h00m to 0h02m, and never waited
+    birch took 0h02m, from 0h00m to 0h02m, and never waited
+    alder took 0h08m, from 0h10m to 0h18m, and waited for 0h01m of that
+      warm-up: 0h01m from 0h10m, for north to restart
+    birch took 0h11m, from 0h10m to 0h21m, and waited for 0h07m of that
+      warm-up: 0h01m from 0h10m, for room temperature after north tripped
+      boil-off: 0h06m from 0h11m, for alder to finish its vent
+    alder took 0h08m, from 0h40m to 0h48m, and waited for 0h01m of that
+      warm-up: 0h01m from 0h40m, for north to restart
+    birch took 0h11m, from 0h40m to 0h51m, and waited for 0h07m of that
+      warm-up: 0h01m from 0h40m, for room temperature after north tripped
+      boil-off: 0h06m from 0h41m, for alder to finish its vent
+
+    """
+
+  expect_output(described, "--trip north@0h10m --trip north@0h14m --trip north@0h40m", expected)
+}
+
+test "a stage that it has warmed above stays unfinished at the next trip" with scenarios {
+  described = `
+    { "tank": { "limit_bar": 10, "recovery_bar_per_minute": 0.5 },
+      "compressors": [{ "name": "north", "restart_minutes": 3 }],
+      "cryostats": [
+        { "name": "alder", "compressor": "north", "warm_kelvin_per_minute": 40,
+          "resume_kelvin": 250, "boil_off": { "kelvin": 10, "rise_bar": 2, "minutes": 2 },
+          "stages": [
+            { "name": "shield", "kelvin": 200, "kelvin_per_minute": 95 },
+            { "name": "precool", "kelvin": 100, "kelvin_per_minute": 10, "hold_minutes": 2 },
+            { "name": "base", "kelvin": 4, "kelvin_per_minute": 48 } ] } ] }
+    `
+
+  expected = """
+      0h00m  alder  cooldown begins
+      0h00m  alder  shield: set-point 200 K
+      0h01m  alder  shield: sensor confirms 200 K
+      0h01m  alder  precool: set-point 100 K
+      0h11m  alder  precool: sensor confirms 100 K
+      0h11m  alder  precool: holding for 0h02m
+      0h13m  alder  base: set-point 4 K
+      0h15m  north  tripped
+      0h15m  north  warm-up command sent to alder
+      0h15m  alder  warm-up: waiting for north to restart
+      0h16m  alder  boil-off: vent opens for 2 bar, tank at 0 bar
+      0h18m  north  restarted
+      0h18m  alder  boil-off: vent closes, tank at 1 bar
+      0h18m  alder  warm-up: done, resuming at 124 K
+      0h18m  alder  precool: set-point 100 K
+      0h20m  north  tripped
+      0h20m  north  warm-up command sent to alder
+      0h20m  alder  warm-up: waiting for north to restart
+      0h23m  north  restarted
+      0h23m  alder  warm-up: done, resuming at 224 K
+      0h23m  alder  shield: set-point 200 K
+      0h24m  alder  shield: sensor confirms 200 K
+      0h24m  alder  precool: set-point 100 K
+      0h34m  alder  precool: sensor confirms 100 K
+      0h34m  alder  precool: holding for 0h02m
+      0h36m  alder  base: set-point 4 K
+      0h38m  alder  base: sensor confirms 4 K
+      0h38m  alder  cold
+
+    alder took 0h38m, from 0h00m to 0h38m, and waited for 0h04m of that
+      warm-up: 0h01m from 0h15m, for north to restart
+      warm-up: 0h03m from 0h20m, for north to restart
+
+    """
+
+  expect_output(described, "--trip north@0h15m --trip north@0h20m", expected)
+}
