@@ -1,5 +1,5 @@
 import ./drawn { Drawn }
-import ./lab { Vent }
+import ./lab { BoilOff, Vent }
 import ./plant { Simulator, Trip }
 import ./samples { cryostat, lab_of, stage }
 
@@ -193,6 +193,41 @@ test "a cryostat that keeps every stage stops warming, and notices the next trip
     0h09m  a  cold
     """
   expect not Plant.is_warming("a")
+}
+
+// At minute 3, a has warmed past both its boil-off's kelvin and its resume_kelvin.
+const sudden = lab_of([
+  Cryostat {
+    ..cryostat("a", [stage("base", 95)]),
+    resume_kelvin: 100,
+    boil_off: BoilOff { kelvin: 100, rise_bar: 2, minutes: 2 },
+  },
+])
+
+test "a boil-off ends the warm-up wait, with no new reason in its own minute"
+    with Plant = Simulator.new(sudden, north_trips([2])) {
+  expect log_of(sudden).lines()[4..11].join("\n") == """
+    0h02m  a  warm-up: waiting for north to restart
+    0h03m  a  boil-off: vent opens for 2 bar, tank at 0 bar
+    0h05m  a  boil-off: vent closes, tank at 0 bar
+    0h05m  a  warm-up: waiting for north to restart
+    0h06m  north  restarted
+    0h06m  a  warm-up: done, starting from the first stage
+    0h06m  a  base: set-point 95 K
+    """
+}
+
+const misleading_name = lab_of([
+  cryostat("a", [stage("base", 195, vent: Vent { rise_bar: 1, minutes: 3 })], "south"),
+  cryostat("b", [stage("base", 195, vent: Vent { rise_bar: 1, minutes: 1 })], "south"),
+  cryostat("c", [stage("boil-off", 195, vent: Vent { rise_bar: 1, minutes: 9 })]),
+])
+
+test "a stage that's called boil-off waits its turn, and a trip closes its vent"
+    with Plant = Simulator.new(misleading_name, north_trips([6])) {
+  log = log_of(misleading_name)
+  expect log.contains("0h01m  c  boil-off: waiting for b to finish its vent\n")
+  expect log.contains("0h06m  c  boil-off: vent closes")
 }
 
 // The cryostats that have had a warm-up command since the compressor last restarted, in order.

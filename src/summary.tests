@@ -1,10 +1,11 @@
 import ./control
 import ./drawn { Drawn }
-import ./lab { Lab, Stage, TankRating, Vent }
+import ./lab { BoilOff, Cryostat, Lab, Stage, TankRating, Vent }
 import ./logbook { Event }
 import ./model
 import ./plant { Plant, Simulator, Trip }
 import ./samples { cryostat, lab_of, stage }
+import ./units { Kelvin }
 
 fn summary_of(entries: [(Minutes, Str, Event)]) -> Text {
   var summary = Summary.new()
@@ -80,6 +81,33 @@ const crowded = lab_of(List.filled_by(6, index => {
 test "a long line for the tank agrees with the model, whenever a trip thins it out" {
   trips = [Trip { compressor: each("north", "south"), minute: each(0..40) }]
   expect summary_with(crowded, trips) == model.summary(crowded, crowded.cryostats, trips)
+}
+
+// They warm at different rates, so boil-offs join the line at different minutes, and some miss
+// their chance to resume.
+const crowded_with_boil_offs = Lab {
+  ..crowded,
+  cryostats: List.filled_by(6, index => Cryostat {
+    ..crowded.cryostats[index],
+    warm_kelvin_per_minute: Kelvin.units(5000 + 4000 * (index % 3)),
+    resume_kelvin: if index == 5 { none } else { 220 },
+    boil_off: BoilOff {
+      kelvin: if index < 3 { 195 } else { 10 },
+      rise_bar: 3,
+      minutes: 1 + index % 3,
+    },
+  }),
+}
+
+test "a long line with boil-offs agrees with the model, through a second trip" {
+  minute = each(0..70)
+  trips = [
+    Trip { compressor: each("north", "south"), minute },
+    Trip { compressor: each("north", "south"), minute: minute + each(5, 9) },
+  ]
+
+  lab = crowded_with_boil_offs
+  expect summary_with(lab, trips) == model.summary(lab, lab.cryostats, trips)
 }
 
 // Its vent comes at room temperature, so after a trip with no delay it asks again in that minute.
