@@ -35,6 +35,13 @@ cryostats = [
     }
     for i in range(CRYOSTATS)
 ]
+for i, cryostat in enumerate(cryostats):
+    if i % 3 > 0:
+        cryostat["resume_kelvin"] = [30, 100, 250, 294, 10][i % 5]
+    if i % 7 > 2:
+        kelvin = [1, 4.2, 77, 210, 25][i // 2 % 5]
+        cryostat["boil_off"] = {"kelvin": kelvin, "rise_bar": 1 + i % LIMIT, "minutes": 1 + i % 6}
+
 compressors = [{"name": f"compressor{i}", "restart_minutes": i * 10} for i in range(COMPRESSORS)]
 tank = {"limit_bar": LIMIT, "start_bar": LIMIT, "recovery_bar_per_minute": 0.2}
 with open("large.json", "w") as file:
@@ -59,7 +66,8 @@ for line in log.splitlines():
     _, subject, step = line.split(None, 2)
     last_step[subject] = step
     if match := re.search(r"vent opens for (\S+) bar, tank at (\S+) bar", step):
-        assert venting is None and not is_awaiting_restart(subject), line
+        assert venting is None, line
+        assert step.startswith("boil-off") or not is_awaiting_restart(subject), line
         assert Decimal(match[1]) + Decimal(match[2]) <= LIMIT, line
         venting = subject
     elif match := re.search(r"vent closes, tank at (\S+) bar", step):
@@ -94,6 +102,64 @@ def to_minutes(time):
 def to_time(minutes):
     return f"{minutes // 60}h{minutes % 60:02}m"
 
+
+class Followed:
+    """Works out a cryostat's temperature from its commands, and so what it still has to do."""
+
+    def __init__(self, cryostat):
+        self.cryostat = cryostat
+        self.minute, self.kelvin, self.target, self.rate = 0, 295, 295, 0
+        self.finished = []  # the stages that it has finished, and not warmed above since
+        self.running = None  # the stage that it's in
+        self.boil_offs_owed = 0
+        self.opened_at = None
+
+    def advance(self, minute):
+        was, most = self.kelvin, self.rate * (minute - self.minute)
+        self.minute, self.kelvin = minute, max(was - most, min(was + most, self.target))
+        self.finished = [stage for stage in self.finished if self.kelvin <= stage["kelvin"]]
+        if boil_off := self.cryostat.get("boil_off"):
+            self.boil_offs_owed += was <= boil_off["kelvin"] < self.kelvin
+
+    def warm_up(self):
+        self.target, self.rate, self.running = 295, self.cryostat["warm_kelvin_per_minute"], None
+
+    def check(self, step):
+        if step.startswith("boil-off: vent opens"):
+            assert self.boil_offs_owed == 1
+            self.opened_at = self.minute
+        elif step.startswith("boil-off: vent closes"):
+            assert self.minute - self.opened_at == self.cryostat["boil_off"]["minutes"]
+            self.boil_offs_owed -= 1
+        elif match := re.search(r"resuming at (\S+) K", step):
+            assert float(match[1]) == self.kelvin <= self.cryostat["resume_kelvin"]
+        elif "set-point" in step or step == "cold":
+            assert self.boil_offs_owed == 0
+            self.finished += [self.running] if self.running else []
+            left = [stage for stage in self.cryostat["stages"] if stage not in self.finished]
+            if step == "cold":
+                assert not left
+                self.running, self.target = None, self.kelvin
+            else:
+                self.running = left[0]
+                self.target, self.rate = left[0]["kelvin"], left[0]["kelvin_per_minute"]
+                assert step == f"{left[0]['name']}: set-point {self.target} K"
+
+
+followed = {cryostat["name"]: Followed(cryostat) for cryostat in cryostats}
+for line in log.splitlines():
+    time, subject, step = line.split(None, 2)
+    if match := re.match(r"warm-up command sent to (\S+)", step):
+        followed[match[1]].advance(to_minutes(time))
+        followed[match[1]].warm_up()
+    elif subject in followed:
+        followed[subject].advance(to_minutes(time))
+        try:
+            followed[subject].check(step)
+        except AssertionError as failure:
+            raise AssertionError(line) from failure
+
+assert all(step in log for step in ["resuming at", "starting from the first", "boil-off: waiting"])
 
 cooldowns = []  # each one's cryostat and its steps, in the order that they began
 under_way = {}
