@@ -30,13 +30,62 @@ three decimal places, and minutes are whole. Fields in brackets are optional.
 |-|-|
 | `tank` | `limit_bar`, `recovery_bar_per_minute`, [`start_bar`, 0]. Recovery empties it to 0 bar |
 | each of `compressors` | `name`, and `restart_minutes`, which is how long a trip stops it for |
-| each of `cryostats` | `name`, `compressor`, `stages`, [`warm_kelvin_per_minute`, 1] |
+| each of `cryostats` | `name`, `compressor`, `stages`, [`warm_kelvin_per_minute`, 1], [`resume_kelvin`], [`boil_off`] |
 | each of `stages` | `name`, the set-point `kelvin`, `kelvin_per_minute`, [`hold_minutes`, 0], [`vent`] |
 | `vent` | `rise_bar`, which is what its gas adds to the tank, and `minutes` |
+| `boil_off` | `kelvin`, and a vent's `rise_bar` and `minutes` |
 
 Cryostats start at 295 K. A stage cools to its set-point, holds it, and then vents. It can't be
-warmer than the stage before it. After a trip, cryostats get their warm-up commands in the file's
-order, warm to 295 K, and start over once the compressor is back. NOTES.md has the finer rules.
+warmer than the stage before it. NOTES.md has the finer rules.
+
+## After a trip
+Cryostats get their warm-up commands in the file's order, warm to 295 K, and start over once the
+compressor is back. Two optional fields change that. Each has a temperature above 0 and below 295 K.
+- With `resume_kelvin`, a cryostat that still reads that or colder carries on once the compressor is
+  back. It keeps the finished stages that it hasn't warmed above, and runs the others in full.
+- With `boil_off`, it owes a vent each time it warms past `kelvin`. That goes ahead of the stages'
+  vents that are waiting. The cryostat keeps warming until the vent has closed, so a busy tank can
+  cost it its chance to resume.
+
+[examples/recovery.json](examples/recovery.json) has both:
+
+    {
+      "tank": { "limit_bar": 10, "start_bar": 2, "recovery_bar_per_minute": 0.05 },
+      "compressors": [{ "name": "north", "restart_minutes": 30 }],
+      "cryostats": [
+        {
+          "name": "alder",
+          "compressor": "north",
+          "resume_kelvin": 77,
+          "boil_off": { "kelvin": 10, "rise_bar": 4, "minutes": 10 },
+          "stages": [
+            { "name": "precool", "kelvin": 77, "kelvin_per_minute": 2, "hold_minutes": 15,
+              "vent": { "rise_bar": 6, "minutes": 20 } },
+            { "name": "base", "kelvin": 4.2, "kelvin_per_minute": 0.5 }
+          ]
+        }
+      ]
+    }
+
+`tmp/main examples/recovery.json --trip north@8h` ends as follows. Starting over would take 9h41m.
+
+      8h00m  north  tripped
+      8h00m  north  warm-up command sent to alder
+      8h00m  alder  cooldown begins
+      8h00m  alder  warm-up: waiting for north to restart
+      8h06m  alder  boil-off: vent opens for 4 bar, tank at 0 bar
+      8h16m  alder  boil-off: vent closes, tank at 3.5 bar
+      8h16m  alder  warm-up: waiting for north to restart
+      8h30m  north  restarted
+      8h30m  alder  warm-up: done, resuming at 34.2 K
+      8h30m  alder  base: set-point 4.2 K
+      9h30m  alder  base: sensor confirms 4.2 K
+      9h30m  alder  cold
+
+    alder took 4h50m, from 0h00m to 4h50m, and never waited
+    alder took 1h30m, from 8h00m to 9h30m, and waited for 0h20m of that
+      warm-up: 0h06m from 8h00m, for north to restart
+      warm-up: 0h14m from 8h16m, for north to restart
 
 ## What's proved
 **The tank**

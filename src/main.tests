@@ -85,6 +85,19 @@ test "the example's summary follows its log" with scenarios {
   })
 }
 
+const recovery: Str = embed "../examples/recovery.json"
+const readme: Str = embed "../README.md"
+
+test "README.md shows the example of a recovery, and what it prints" with scenarios {
+  shown = readme.replace("\n    ", "\n")
+  expect shown.contains(recovery)
+  scenarios.run(main, autostart: false, files: [("lab.json", recovery)], () => {
+    printed = run_command("lab.json --trip north@8h").stdout
+    (_, some(after_trip)) = printed.cut_text("north  tripped\n") else panic("it trips")
+    expect after_trip.contains("resuming at 34.2 K") and shown.contains(after_trip)
+  })
+}
+
 test "any lab, given as a file and a command line, gets the model's summary" (drawn: Drawn)
     with scenarios {
   described = drawn.lab()
