@@ -13,7 +13,7 @@ pub fn run(cryostat: Cryostat) {
   // After a warm-up command, it gets no set-point and opens no stage's vent until its compressor
   // has restarted, and it's at room temperature or cold enough to resume.
   claim before Plant.cool_to(_, _, _) { is_cleared(cryostat) }
-  claim before run_vent(_, _, _) { is_cleared(cryostat) }
+  claim before Plant.open_vent(_, _) { is_cleared(cryostat) or is_in_line_to_boil_off() }
 
   // Its first command, a set-point, isn't before the first minute's stages. It only waits for a
   // minute's stages, or from there for the same minute's vents.
@@ -57,6 +57,10 @@ spec fn is_cold(cryostat: Cryostat) -> Bool {
   last run_stages returned finished
     and finished == cryostat.stages.size
     and after stay_cold(_) failed _ { run_stages returned _ }
+}
+
+spec fn is_in_line_to_boil_off() -> Bool {
+  last VentLine.join(_, kind, _) returned _ and kind is :boil_off
 }
 
 spec fn is_in_stages() -> Bool {
@@ -146,6 +150,7 @@ fn run_stages(cryostat: Cryostat, kept: Size) -> Size {
 
   // These carry the rules of `run` through the stages.
   claim before run_vent(_, _, _) { Plant.cool_to called }
+  claim is_in_stages()
   claim before Plant.cool_to(_, _, _) { is_cleared(cryostat) }
   claim before Plant.open_vent(_, _) { is_cleared(cryostat) }
 
@@ -247,10 +252,47 @@ fn run_vent(cryostat: Cryostat, stage: Stage, vent: Vent) {
 
 // Unlike a stage's vent, this takes no notice of trips.
 fn run_boil_off(cryostat: Cryostat, boil_off: BoilOff) {
+  // It opens its own vent once, for all of the gas, and closes it after exactly its minutes.
+  claim Plant.open_vent.calls.size == 1 and Plant.close_vent.calls.size == 1
+  claim before Plant.open_vent(name, opened) {
+    opened.rise_bar == boil_off.rise_bar
+      and opened.minutes == boil_off.minutes
+      and any VentLine.join(asker, _, _) returned joined {
+        asker == cryostat.name and name == joined.cryostat
+      }
+  }
+
+  claim before Plant.close_vent(name) {
+    name == cryostat.name and wait_through_trips.calls.size == 1
+  }
+
+  claim before wait_through_trips(minutes) {
+    minutes == boil_off.minutes
+      and Plant.open_vent called
+      and after Plant.open_vent(_, _) returned _ { not turns.wait_for called }
+  }
+
+  claim after wait_through_trips(_) returned _ { turns.wait_for never called }
+
+  // It takes one place in the line, as a boil-off of the current minute, and keeps it until it
+  // vents.
+  claim VentLine.join.calls.size == 1
+  claim before VentLine.join(_, kind, asked_at) {
+    kind is :boil_off and last Plant.now returned asked_at and turns.wait_for never called
+  }
+
+  claim before VentLine.leave(_) { Plant.open_vent called }
+  claim after VentLine.join(_, _, _) returned joined { VentLine.leave(joined) called }
+
+  // These carry the rules of `run` through a boil-off.
+  claim before Plant.open_vent(_, _) { is_in_line_to_boil_off() }
+  claim before turns.wait_for(phase) { phase is :stages or (phase is :vents and is_in_stages()) }
+  claim is_in_stages()
+
   place = VentLine.join(cryostat.name, :boil_off, Plant.now())
   open_vent_when_clear("boil-off", place, boil_off.vent(), () => turns.wait_for(:stages))
   VentLine.leave(place)
-  for _ in 0..boil_off.minutes { turns.wait_for(:stages) }
+  wait_through_trips(boil_off.minutes)
   close_vent(cryostat, "boil-off")
 }
 
@@ -277,8 +319,19 @@ fn close_vent(cryostat: Cryostat, label: Str) {
 
 // Waits until it can resume or start over. Returns how many of its `finished` stages it keeps.
 fn finish_warm_up(cryostat: Cryostat, finished: Size) -> Size {
+  // These carry the rules of `run` through a warm-up.
+  claim before Plant.open_vent(_, _) { is_in_line_to_boil_off() }
+  claim before turns.wait_for(phase) { phase is :stages or (phase is :vents and is_in_stages()) }
+  claim is_in_stages()
+  claim is_cleared(cryostat) and may_cool_again(cryostat)
+
   var reading = Plant.temperature(cryostat.name), logged: Obstacle? = none
   while obstacle_to_cooling(cryostat, reading) is some(obstacle) {
+    invariant last Plant.temperature(cryostat.name) returned reading
+    invariant after turns.wait_for(_) returned _ {
+      Plant.temperature(cryostat.name) returned reading
+    }
+
     if logged != obstacle { note(cryostat.name, :waiting("warm-up", obstacle)) }
     logged = obstacle
     turns.wait_for(:stages)
@@ -329,6 +382,14 @@ fn wait_minutes(cryostat: Cryostat, minutes: Minutes) {
   claim every turns.wait_for(phase) returned _ { phase is :stages }
 
   for _ in 0..minutes { next_minute(cryostat) }
+}
+
+fn wait_through_trips(minutes: Minutes) {
+  claim turns.wait_for.calls.size == minutes
+  claim if minutes > 0 { turns.wait_for(:stages) called }
+  claim every turns.wait_for(phase) returned _ { phase is :stages }
+
+  for _ in 0..minutes { turns.wait_for(:stages) }
 }
 
 // Every new minute in a stage comes through here, so that nothing is commanded on top of a warm-up.
