@@ -16,7 +16,8 @@ pub fn run(lab: Lab, started: [Cryostat], on_entry: fn(Entry)) {
   claim never uses venting.try_open except [sequence.run_vent, sequence.run_boil_off]
   claim never uses Plant.close_vent except [sequence.run_vent, sequence.run_boil_off]
   claim never uses sequence.run_vent except [sequence.run]
-  claim never uses sequence.run_boil_off except [sequence.run]
+  claim never uses sequence.run_boil_off except [sequence.finish_warm_up]
+  claim never uses sequence.finish_warm_up except [sequence.run]
   claim never uses Plant.cool_to except [sequence.run_stages, sequence.keep_cold]
   claim never uses sequence.run_stages except [sequence.run]
   claim never uses sequence.keep_cold except [sequence.run]

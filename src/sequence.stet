@@ -23,9 +23,13 @@ pub fn run(cryostat: Cryostat) {
   claim never uses Timer except [turns.wait_for]
   claim never uses Plant.advance
 
-  // It's only logged as cold after a whole pass through its own stages. It only ends once no trip
-  // is to come, and it has made such a pass since the last one.
-  claim before run_stages(cooled, _) { cooled == cryostat }
+  // Its first cooldown begins with no stage finished, and a later one with all of them.
+  claim before cool_down(cooled, finished) {
+    cooled == cryostat and finished == if cool_down called { cryostat.stages.size } else { 0 }
+  }
+
+  // It's only logged as cold once a pass has reached the end of its stages. It only ends once no
+  // trip is to come, and it has made such a pass since the last one.
   claim before note(_, event) { event is not :cold or is_cold(cryostat) }
   claim is_cold(cryostat)
   claim last Plant.has_trips_ahead(compressor) returned false and compressor == cryostat.compressor
@@ -59,6 +63,8 @@ spec fn is_cold(cryostat: Cryostat) -> Bool {
     and after stay_cold(_) failed _ { run_stages returned _ }
 }
 
+spec fn is_tripped(cryostat: Cryostat) -> Bool { Plant.is_warming(cryostat.name) returned true }
+
 spec fn is_in_line_to_boil_off() -> Bool {
   last VentLine.join(_, kind, _) returned _ and kind is :boil_off
 }
@@ -77,8 +83,29 @@ spec fn may_cool_again(cryostat: Cryostat) -> Bool {
 
 // `already_finished` counts the stages that an earlier cooldown finished.
 fn cool_down(cryostat: Cryostat, already_finished: Size) {
+  // A warm-up is told how far the last pass got, and the next pass skips just what that kept.
+  claim before finish_warm_up(warmed, finished) {
+    warmed == cryostat and is_progress(finished, already_finished)
+  }
+
+  claim before run_stages(cooled, kept) {
+    cooled == cryostat
+      and if last Plant.is_warming returned true {
+        last finish_warm_up returned kept
+          and after run_stages(_, _) returned _ { finish_warm_up returned _ }
+      } else {
+        is_progress(kept, already_finished)
+      }
+  }
+
+  claim before keep_cold(cold) {
+    cold == cryostat and last finish_warm_up returned kept and kept == cryostat.stages.size
+  }
+
   var finished = already_finished
   loop {
+    invariant is_progress(finished, already_finished)
+
     if Plant.is_warming(cryostat.name) {
       finished = finish_warm_up(cryostat, finished)
       if finished == cryostat.stages.size { keep_cold(cryostat) }
@@ -89,8 +116,17 @@ fn cool_down(cryostat: Cryostat, already_finished: Size) {
   }
 }
 
+// That many stages were finished when the latest pass ended, or before the first.
+spec fn is_progress(finished: Size, at_first: Size) -> Bool {
+  if run_stages called { last run_stages returned finished } else { finished == at_first }
+}
+
 // Only a set-point ends a warm-up, so a cryostat with no stage left to run gets its last one again.
 fn keep_cold(cryostat: Cryostat) {
+  claim before Plant.cool_to(name, kelvin, _) {
+    name == cryostat.name and kelvin == cryostat.stages.last()?.kelvin
+  }
+
   stage = cryostat.stages[cryostat.stages.size - 1]
   Plant.cool_to(cryostat.name, stage.kelvin, stage.kelvin_per_minute)
 }
@@ -104,6 +140,12 @@ fn stay_cold(cryostat: Cryostat) {
 // Runs the stages that follow the `kept` ones, until a trip. Returns how many are then finished.
 fn run_stages(cryostat: Cryostat, kept: Size) -> Size {
   require kept <= cryostat.stages.size
+
+  // Only a trip ends a pass, and the stage that it cuts short doesn't count as finished.
+  claim kept <= result <= cryostat.stages.size
+  claim (result < cryostat.stages.size) == is_tripped(cryostat)
+  claim if result < cryostat.stages.size { result == kept + Plant.cool_to.calls.size - 1 }
+  claim before Plant.cool_to(_, _, _) { not is_tripped(cryostat) }
 
   // Each earlier set-point has since been confirmed by this cryostat's own sensor.
   claim before Plant.cool_to(name, _, _) {
@@ -175,6 +217,8 @@ spec fn has_finished(stages: [Stage]) -> Bool {
 
 // Only the sensor can end this wait. The stage's rate says nothing about where the cryostat is.
 fn reach_set_point(cryostat: Cryostat, stage: Stage) {
+  claim fails == is_tripped(cryostat)
+  claim is_in_stages()
   claim before turns.wait_for(_) { is_cleared(cryostat) }
   claim if succeeds { is_cleared(cryostat) }
 
@@ -189,7 +233,8 @@ fn reach_set_point(cryostat: Cryostat, stage: Stage) {
 
 fn hold(cryostat: Cryostat, stage: Stage) {
   claim if succeeds { turns.wait_for.calls.size == stage.hold_minutes }
-  claim if fails { Plant.is_warming(cryostat.name) returned true }
+  claim fails == is_tripped(cryostat)
+  claim is_in_stages()
   claim if succeeds { is_cleared(cryostat) }
 
   if stage.hold_minutes > 0 {
@@ -235,6 +280,7 @@ fn run_vent(cryostat: Cryostat, stage: Stage, vent: Vent) {
   claim after wait_minutes(_, _) returned _ { turns.wait_for never called }
 
   // A trip ends the vent, or the wait for it, in that same minute.
+  claim fails == is_tripped(cryostat)
   claim before turns.wait_for(_) { is_cleared(cryostat) }
 
   // These carry the rules of `run` through a vent.
@@ -319,6 +365,46 @@ fn close_vent(cryostat: Cryostat, label: Str) {
 
 // Waits until it can resume or start over. Returns how many of its `finished` stages it keeps.
 fn finish_warm_up(cryostat: Cryostat, finished: Size) -> Size {
+  require finished <= cryostat.stages.size
+
+  // It keeps no stage that it hadn't finished, or that its last reading is warmer than.
+  claim result <= finished
+  claim last Plant.temperature(sensed) returned reading
+    and sensed == cryostat.name
+    and every stage in cryostat.stages[..result] { reading <= stage.kelvin }
+
+  // If it's cold enough to resume, it keeps all that it can. Otherwise it keeps none.
+  claim last Plant.temperature(_) returned reading
+    and if cryostat.resume_kelvin is some(warmest) and reading <= warmest {
+      result == finished or reading > cryostat.stages[result].kelvin
+    } else {
+      result == 0
+    }
+
+  // Each time the sensor goes past the boil-off's kelvin, a boil-off has been vented by the end,
+  // and so before the next set-point.
+  claim if cryostat.boil_off is some(boil_off) {
+    after Plant.temperature(_) returned earlier {
+      earlier > boil_off.kelvin
+        or run_boil_off returned _
+        or every Plant.temperature(_) returned later { later <= boil_off.kelvin }
+    }
+  }
+
+  claim never uses Plant.cool_to
+
+  // No other is vented: each one follows a crossing of its own.
+  claim before run_boil_off(vented, boil_off) {
+    vented == cryostat
+      and cryostat.boil_off == boil_off
+      and last Plant.temperature(_) returned reading
+      and reading > boil_off.kelvin
+      and has_read_at_most(boil_off.kelvin)
+      and after run_boil_off(_, _) returned _ { has_read_at_most(boil_off.kelvin) }
+  }
+
+  claim before Plant.temperature(sensed) { sensed == cryostat.name }
+
   // These carry the rules of `run` through a warm-up.
   claim before Plant.open_vent(_, _) { is_in_line_to_boil_off() }
   claim before turns.wait_for(phase) { phase is :stages or (phase is :vents and is_in_stages()) }
@@ -356,6 +442,10 @@ fn finish_warm_up(cryostat: Cryostat, finished: Size) -> Size {
   cryostat.stages[..finished].find_where(stage => reading > stage.kelvin) else finished
 }
 
+spec fn has_read_at_most(kelvin: Kelvin) -> Bool {
+  any Plant.temperature(_) returned reading { reading <= kelvin }
+}
+
 fn obstacle_to_cooling(cryostat: Cryostat, reading: Kelvin) -> Obstacle? {
   claim (result is none)
     == (Plant.is_running(cryostat.compressor) returned true
@@ -374,7 +464,7 @@ fn can_resume(cryostat: Cryostat, reading: Kelvin) -> Bool {
 
 fn wait_minutes(cryostat: Cryostat, minutes: Minutes) {
   claim if succeeds { turns.wait_for.calls.size == minutes }
-  claim if fails { Plant.is_warming(cryostat.name) returned true }
+  claim fails == is_tripped(cryostat)
   claim turns.wait_for.calls.size <= minutes
   claim before turns.wait_for(_) { is_cleared(cryostat) }
   claim if succeeds { is_cleared(cryostat) }
