@@ -15,12 +15,13 @@ pub fn run(lab: Lab, started: [Cryostat], on_entry: fn(Entry)) {
   claim never uses Plant.open_vent except [venting.try_open]
   claim never uses venting.try_open except [sequence.run_vent, sequence.run_boil_off]
   claim never uses Plant.close_vent except [sequence.run_vent, sequence.run_boil_off]
-  claim never uses sequence.run_vent except [sequence.run]
+  claim never uses sequence.run_vent except [sequence.run_stages]
   claim never uses sequence.run_boil_off except [sequence.finish_warm_up]
-  claim never uses sequence.finish_warm_up except [sequence.run]
+  claim never uses sequence.finish_warm_up except [sequence.cool_down]
   claim never uses Plant.cool_to except [sequence.run_stages, sequence.keep_cold]
-  claim never uses sequence.run_stages except [sequence.run]
-  claim never uses sequence.keep_cold except [sequence.run]
+  claim never uses sequence.run_stages except [sequence.cool_down]
+  claim never uses sequence.keep_cold except [sequence.cool_down]
+  claim never uses sequence.cool_down except [sequence.run]
   claim never uses Plant.warm_up except [supervisor.handle_trip]
   claim never uses Plant.restart except [supervisor.handle_trip]
   claim never uses supervisor.handle_trip except [supervisor.run]
