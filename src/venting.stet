@@ -16,7 +16,7 @@ pub type Line { ranks: Map<Text, Int>, places: List<Place> = [] }
     every i in 0..j { not @places[j].is_ahead_of(@places[i]) }
   }
 
-// These are in the order that they go in the line.
+// A boil-off goes ahead of every stage's vent in the line.
 pub type VentKind = boil_off | stage
 
 pub type Place { pub readonly cryostat: Text, kind: VentKind, asked_at: Minutes, rank: Int }
@@ -96,7 +96,9 @@ fn Line.ahead_of(self, place: Place) -> Text? {
 }
 
 fn Line.count_ahead(self, place: Place) -> Size {
-  @places.partition_point(other => other.order() < place.order())
+  @places.partition_point(other => if other.kind == place.kind {
+    (other.asked_at, other.rank) < (place.asked_at, place.rank)
+  } else {
+    other.kind is :boil_off
+  })
 }
-
-fn Place.order(self) -> (Int, Minutes, Int) { (Int(@kind), @asked_at, @rank) }
