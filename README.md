@@ -96,27 +96,36 @@ compressor is back. Two optional fields change that. Each has a temperature abov
 - A vent opens only if all of its gas fits. The first in line is held back only by an open vent or a
   lack of room. In each minute, the tank loses no more gas than it can recover.
 - A cryostat opens only its own vent, and closes only the one that it opened: after the vent's
-  minutes, or in the minute of a trip. A close leaves any other vent alone, and nothing else closes
-  one.
-- The line is in order of the minute of asking and then of rank, and only its first may vent. That
-  the rank is the declared order is only tested.
+  minutes, or for a stage's vent in the minute of a trip. A close leaves any other vent alone, and
+  nothing else closes one.
+- The line has boil-offs first, and each kind in order of the minute of asking and then of rank. Only
+  its first may vent. That the rank is the declared order is only tested.
 
 **Trips**
 - A compressor's task looks at it every minute that it runs, except while it's waiting to restart it.
   If it's stopped, exactly the cryostats that it feeds get their warm-up commands at once, in the
   declared order and each at its own rate. The restart comes `restart_minutes` later. No task
   ends until the simulator says that its compressor has no trip to come.
-- After its warm-up command, a cryostat gets no set-point and opens no vent until its sensor reads
-  295 K and its compressor is running again. This is proved in parts, of the cryostat's task, the
-  compressor's task and the simulator. No one claim joins them, and they rest on the order of phases.
+- After its warm-up command, a cryostat gets no set-point and opens no vent but a boil-off's until
+  its compressor is running again, and its sensor reads 295 K, or its `resume_kelvin` or colder.
+  This is proved in parts, of the cryostat's task, the compressor's task and the simulator. No one
+  claim joins them, and they rest on the order of phases.
+- A resume keeps the finished stages, up to the first whose set-point is colder than the reading at
+  that minute. Starting over keeps none, and a stage that a trip cuts short isn't finished. That the
+  cryostat wasn't any warmer earlier in its warm-up is only tested.
+- When a cryostat's readings in a warm-up go past its boil-off's `kelvin`, it vents a boil-off before
+  its next set-point, and it vents no more of them than there were crossings. Each has all of its gas
+  and exactly its minutes, and keeps its place in the line through any trip. That the sensor is read
+  in time to see every crossing is only tested.
 
 **Stages**
-- In each pass through its stages, a cryostat gets its set-points in order, each at its stage's rate
-  and only after its sensor has confirmed the ones before. No stage's hold or vent is skipped, and a
-  hold that no trip cuts short lasts its minutes.
-- A cryostat is only logged as cold after a whole pass.
+- In each pass through the stages that it hasn't kept, a cryostat gets their set-points in order, each
+  at its stage's rate and only after its sensor has confirmed the ones before. No hold or vent of
+  theirs is skipped, and a hold that no trip cuts short lasts its minutes.
+- A cryostat is only logged as cold once every stage has been kept or run to its end.
 - In a lab that's accepted, each cryostat has a compressor, no stage is warmer than the one before,
-  and every vent fits in the empty tank. The simulator and the run both get that whole lab.
+  and every vent and boil-off fits in the empty tank. The simulator and the run both get that whole
+  lab.
 
 These proofs count a minute as one wait of a task. They don't say that a run ends, or never panics.
 
@@ -128,8 +137,11 @@ These proofs count a minute as one wait of a task. They don't say that a run end
 - That the simulator trips a compressor at the minutes asked for, and that a sensor reads its
   cryostat's temperature.
 - The summary, word for word against a plain model: each cooldown's times, and each wait's stage,
-  start, length and reason. That also covers how fast the simulator cools, warms and recovers gas.
-- That the summary agrees with the log, in a run of 100 cryostats through the built program.
+  start, length and reason. That also covers how fast the simulator cools, warms and recovers gas,
+  the minute in which a cryostat resumes or asks to boil off, and who it names in the line.
+- That a cryostat which keeps every stage stops warming.
+- In a run of 100 cryostats through the built program, that the summary agrees with the log, that no
+  stage is wrongly skipped, and that each boil-off is vented once and in full.
 - The wording of the log, reading the command line, and the rest of reading the lab, including that
   no two pieces of equipment have names that look the same.
 
