@@ -1,7 +1,9 @@
 # Notes
 
 ## Open questions
-None.
+- Should the summary mention a cryostat that wasn't started, if it has to wait to boil off? One that
+  starts cold can now owe a boil-off after a trip. Rule 10 has it vented, and it's in the log. The
+  summary lists cooldowns, and that cryostat has none, so for now it's left out.
 
 ## Rules that must always hold
 1. No two cryostats vent at the same time.
@@ -11,13 +13,15 @@ None.
 4. A cryostat isn't given its next set-point until its sensor has confirmed reaching the last one.
    The owner has agreed that this is what SPEC.md's rule on set-points means.
 5. Nobody waits forever: every cooldown that's started ends cold.
-6. The summary's times and waits are the ones in the log.
+6. The summary's times and waits are the ones in the log, for each cooldown.
 7. After its warm-up command, a cryostat gets no set-point and opens no vent but a boil-off's until
    its compressor has restarted, and it's either at room temperature or reads its `resume_kelvin` or
    colder. So it never gets a set-point while its compressor is stopped.
 8. A vent is closed only by the cryostat that opened it.
 9. After a trip, a cryostat never skips a stage that it hadn't finished or has since warmed above.
 10. Every boil-off is vented exactly once, in full, before its cryostat's next set-point.
+11. A set-point never warms a cryostat.
+12. Starting cold skips no stage, hold or vent.
 
 ## Other rules
 - Boil-offs go ahead of every stage's vent that's still waiting, but never interrupt an open vent.
@@ -28,7 +32,9 @@ None.
 - A vent's whole rise has to fit when it opens, with no credit for what's recovered while it's open.
   Reaching the limit exactly is allowed.
 - A trip warms every cryostat on that compressor, including those that are cold or weren't started.
-  Each warms at its own rate. One that was cold gets a second cooldown, timed from the trip.
+  Each warms at its own rate. One whose cooldown had ended gets a second, timed from the trip.
+- A cryostat that wasn't started stays at its `start_kelvin` until a trip, and then warms to 295 K. It
+  never resumes or starts over. It vents its boil-off like any other, and logs nothing else.
 - A trip comes before anything else in its minute. It closes its dependents' stage vents at once, and
   those that were waiting lose their places in the line for the tank. One that asks again in that
   minute gets a new wait. A boil-off keeps its open vent or its place.
@@ -39,8 +45,8 @@ None.
   unfinished from then on, and are run in order and in full. Starting over keeps none.
 - A stage is finished once its set-point is confirmed and its hold and vent are over. One that would
   have finished in the trip's minute isn't.
-- A cryostat that keeps every stage is cold at once. It goes back to its last set-point, so that it
-  doesn't go on warming, and the log has no line for that.
+- A cryostat that keeps every stage is cold at once. It's sent its last set-point again, so that it
+  stays at its reading and doesn't go on warming, and the log has no line for that.
 - While a tripped cryostat reads its `resume_kelvin` or colder, it waits for the restart. Otherwise it
   waits for room temperature, and then for the restart.
 - A cryostat owes a boil-off each time its sensor goes from the boil-off's `kelvin` or colder to
@@ -50,9 +56,10 @@ None.
   in its minute. If the cryostat must still wait once the vent has closed, a new wait begins.
 - A compressor restarts `restart_minutes` after its trip, without waiting for its dependents to warm.
 - A trip that's asked for while its compressor is stopped, or in the minute of its restart, is refused.
-- The run goes on until the last trip has been handled, even if every cryostat is cold before it.
-  There's no longest run.
+- The run goes on until the last trip has been handled, even if every cryostat is cold before it, and
+  until each boil-off that a trip leads to has been vented. There's no longest run.
 - A sensor confirms a set-point when it reads that or colder. The simulated sensors have no noise.
+- A first stage may be warmer than `start_kelvin`, up to 295 K.
 - A lab is refused if a vent or a boil-off wouldn't fit in the empty tank, if the tank starts over its
   limit, if a `resume_kelvin` or a boil-off's `kelvin` isn't above 0 and below 295, if two pieces of
   equipment share a name, or if a field is unknown.
