@@ -60,6 +60,7 @@
   until each boil-off that a trip leads to has been vented. There's no longest run.
 - A sensor confirms a set-point when it reads that or colder. The simulated sensors have no noise.
 - A first stage may be warmer than `start_kelvin`, up to 295 K.
+- A temperature may be written in quotes, as in `"80"`, with the same limits.
 - A lab is refused if a vent or a boil-off wouldn't fit in the empty tank, if the tank starts over its
   limit, if a `resume_kelvin` or a boil-off's `kelvin` isn't above 0 and below 295, if two pieces of
   equipment share a name, or if a field is unknown.

@@ -6,6 +6,7 @@ import ./units { Bar, Kelvin, Minutes, room_temperature, show_bar, show_kelvin }
 pub type Name = Text where is_name(it), "must be one line of text that isn't blank"
 pub type PositiveKelvin = Kelvin where it > 0, "must be above 0"
 pub type ColdKelvin = Kelvin where 0 < it < room_temperature, "must be above 0 and below 295"
+pub type StartKelvin = Kelvin where 0 < it <= room_temperature, "must be above 0 and at most 295"
 pub type PositiveBar = Bar where it > 0, "must be above 0"
 pub type Pressure = Bar where it >= 0, "can't be negative"
 pub type VentMinutes = Int where it >= 1, "must be at least 1"
@@ -26,6 +27,7 @@ pub data Compressor { name: Name, restart_minutes: Minutes }
 pub data Cryostat {
   name: Name,
   compressor: Name,
+  start_kelvin: StartKelvin = room_temperature,
   warm_kelvin_per_minute: PositiveKelvin = 1,
   // After a trip, it needn't start over if it's still this cold.
   resume_kelvin: ColdKelvin? = none,
@@ -114,7 +116,8 @@ fn Lab.check_names(self) {
   }
 }
 
-// It has a compressor, no stage is warmer than where it starts, and each vent fits the empty tank.
+// It has a compressor, no stage is warmer than the last or the room, and each vent fits the empty
+// tank.
 spec fn Lab.can_cool(self, cryostat: Cryostat) -> Bool {
   (any compressor in @compressors { compressor.name == cryostat.compressor })
     and (if cryostat.boil_off is some(boil_off) { boil_off.rise_bar <= @tank.limit_bar })

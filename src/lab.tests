@@ -11,6 +11,7 @@ fn mistake_after(from: Str, to: Str) -> Text { mistake_in(example.replace(from, 
 test "the example is read, with its defaults" {
   lab = read(example)
   expect lab.names() == ["north", "south", "alder", "birch", "cedar"]
+  expect lab.cryostats[0].start_kelvin == 295
   expect lab.cryostats[0].warm_kelvin_per_minute == 1
   expect lab.cryostats[0].stages[1]
     == Stage { name: "base", kelvin: 4.2, kelvin_per_minute: 0.5, hold_minutes: 0, vent: none }
@@ -105,6 +106,20 @@ test "resume_kelvin has to be above 0 and below room temperature" {
   expect mistake_with(`"resume_kelvin": ` + each("0.001", "294.999")) == "nothing"
   expect mistake_with(`"resume_kelvin": ` + each("-1", "0", "295", "300"))
     == `"cryostats[1].resume_kelvin": must be above 0 and below 295`
+}
+
+test "start_kelvin has to be above 0 and at most room temperature, whatever the stages are" {
+  expect mistake_with(`"start_kelvin": ` + each("0.001", "34.5", "295")) == "nothing"
+  expect mistake_with(`"start_kelvin": ` + each("-1", "0", "295.001"))
+    == `"cryostats[1].start_kelvin": must be above 0 and at most 295`
+}
+
+test "start_kelvin has to be a number with at most three decimal places" {
+  value = each("0.0001", "80.0005", "295.0001", "1e30", `"cold"`, `"300"`, "null", "true", "[80]")
+  expect mistake_with(`"start_kelvin": ` + value).starts_with(`"cryostats[1].start_kelvin": `)
+
+  // Like any other temperature, it may be in quotes.
+  expect mistake_with(`"start_kelvin": "80"`) == "nothing"
 }
 
 fn mistake_in_boil_off(kelvin: Str = "9", rise_bar: Str = "4", minutes: Str = "3") -> Text {

@@ -58,6 +58,14 @@ test "a resume_kelvin or a boil-off that can't be used is refused" with scenario
   })
 }
 
+test "a start_kelvin that's out of range is refused" with scenarios {
+  described = example.replace(`"alder",`, `"alder", "start_kelvin": ` + each("0,", "295.001,"))
+  scenarios.run(main, autostart: false, files: [("lab.json", described)], () => {
+    expect run_command("lab.json")
+      == refusal(`"cryostats[0].start_kelvin": must be above 0 and at most 295`)
+  })
+}
+
 test "--trip trips a compressor" with scenarios {
   with_tool(() => {
     log = run_command("lab.json --trip south@1h --trip north@90m").stdout
@@ -82,6 +90,14 @@ test "the example's summary follows its log" with scenarios {
         condense: 1h14m from 3h30m, for the tank to fall to 5 bar
 
       """
+  })
+}
+
+test "if the example's alder starts at 80 K, nobody waits" with scenarios {
+  precooled = example.replace(`"alder",`, `"alder", "start_kelvin": 80,`)
+  scenarios.run(main, autostart: false, files: [("lab.json", precooled)], () => {
+    (_, some(summary)) = run_command("lab.json").stdout.cut_text("\n\n") else panic("it ends")
+    expect summary.starts_with("alder took 3h03m, ") and summary.count("never waited\n") == 3
   })
 }
 

@@ -1,5 +1,6 @@
 // The simulated hardware. It obeys every command, safe or not: keeping the lab's rules is the
-// controller's job, and a test couldn't tell if the hardware kept them for it.
+// controller's job, and a test couldn't tell if the hardware kept them for it. But a set-point only
+// drives a cooler, which can't add heat.
 part tank_safety
 
 import ./lab { Lab, PositiveKelvin, Vent }
@@ -53,12 +54,7 @@ pub type Simulator {
   }
 
 // A cryostat's temperature moves toward its target at a steady rate.
-type Ramp {
-  kelvin: Kelvin = room_temperature,
-  target: Kelvin = room_temperature,
-  per_minute: Kelvin = 0,
-  is_warming: Bool = false,
-}
+type Ramp { kelvin: Kelvin, target: Kelvin, per_minute: Kelvin = 0, is_warming: Bool = false }
 
 type Motor { is_running: Bool = true, trips_ahead: Set<Minutes> = Set() }
 
@@ -72,7 +68,10 @@ spec fn Simulator.is_stopped(self, compressor: Str) -> Bool {
 
 pub fn Simulator.new(lab: Lab, trips: [Trip] = []) -> Simulator {
   var simulator = Simulator {
-    cryostats: Map.of(lab.cryostats, cryostat => (Text(cryostat.name), Ramp {})),
+    cryostats: Map.of(
+      lab.cryostats,
+      cryostat => (Text(cryostat.name), Ramp.at(cryostat.start_kelvin)),
+    ),
     compressors: Map.of(lab.compressors, compressor => (Text(compressor.name), Motor {})),
     tank: Tank.new(lab.tank),
   }
@@ -109,7 +108,7 @@ fn Simulator.cool_to(edit self, cryostat: Str, kelvin: PositiveKelvin, per_minut
   }
 
   edit ramp = @ramp(cryostat)
-  ramp = Ramp { ..ramp, target: kelvin, per_minute, is_warming: false }
+  ramp = Ramp { ..ramp, target: min(kelvin, ramp.kelvin), per_minute, is_warming: false }
 }
 
 fn Simulator.warm_up(edit self, cryostat: Str, per_minute: PositiveKelvin) {
@@ -166,6 +165,8 @@ fn Simulator.motor(self, compressor: Str) -> edit Motor {
 fn Simulator.ramp(self, cryostat: Str) -> edit Ramp {
   @cryostats.get(cryostat) else panic("the cryostat is one of the lab's")
 }
+
+fn Ramp.at(kelvin: Kelvin) -> Ramp { Ramp { kelvin, target: kelvin } }
 
 fn Ramp.advance(edit self) {
   @kelvin += (@target - @kelvin).clamp(-@per_minute, @per_minute)

@@ -2,7 +2,7 @@
 import server/scenarios { CommandResult, run_command }
 import ./main
 
-fn expect_output(described: Str, options: Str, stdout: Str) {
+pub fn expect_output(described: Str, options: Str, stdout: Str) {
   scenarios.run(main.main, autostart: false, files: [("lab.json", described)], () => {
     expect run_command("lab.json {options}") == CommandResult { exit_code: 0, stdout }
   })
