@@ -2,6 +2,7 @@ import ./drawn { Drawn }
 import ./lab { BoilOff, Vent }
 import ./plant { Simulator, Trip }
 import ./samples { cryostat, lab_of, stage }
+import ./units { Kelvin }
 
 // Starts every cryostat, and returns the log.
 fn log_of(lab: Lab) -> Text {
@@ -195,6 +196,36 @@ test "a cryostat that keeps every stage stops warming, and notices the next trip
   expect not Plant.is_warming("a")
 }
 
+// When north restarts, a has warmed from 2 K to 6 K, which is still colder than its only stage.
+const below_base = lab_of([
+  Cryostat {
+    ..cryostat("a", [stage("base", 95)]),
+    start_kelvin: 2,
+    warm_kelvin_per_minute: 1,
+    resume_kelvin: 100,
+  },
+])
+
+test "a cryostat that keeps every stage isn't warmed to its last set-point"
+    with Plant = Simulator.new(below_base, north_trips([1, 20])) {
+  expect log_of(below_base).lines().filter(line => line.contains("done")).join("\n") == """
+    0h05m  a  warm-up: done, resuming at 6 K
+    0h24m  a  warm-up: done, resuming at 10 K
+    """
+}
+
+test "a trip in the first minute warms a cryostat from its start_kelvin, with no stage finished"
+    with Plant = Simulator.new(below_base, north_trips([0])) {
+  expect log_of(below_base).lines().filter(line => line.contains("  a  ")).join("\n") == """
+    0h00m  a  cooldown begins
+    0h00m  a  warm-up: waiting for north to restart
+    0h04m  a  warm-up: done, resuming at 6 K
+    0h04m  a  base: set-point 95 K
+    0h04m  a  base: sensor confirms 6 K
+    0h04m  a  cold
+    """
+}
+
 // At minute 3, a has warmed past both its boil-off's kelvin and its resume_kelvin.
 const sudden = lab_of([
   Cryostat {
@@ -278,6 +309,18 @@ fn is_first_boil_off(lab: Lab, name: Str, vent: Vent) -> Bool {
     )
 }
 
+// Its last stage's set-point, unless it was already colder when its last cooldown set out.
+fn final_kelvin(cooled: Cryostat) -> Kelvin {
+  warm_up = Plant.warm_up.calls.last_where(call => call.args.cryostat == cooled.name)
+  set_out = Plant.cool_to.calls.first_where(
+    call => call.args.cryostat == cooled.name and call.start_index > (warm_up?.start_index else -1)
+  ) else panic("it was cooled")
+  sensed = Plant.temperature.calls.last_where(
+    call => call.args.cryostat == cooled.name and call.start_index < set_out.start_index
+  )
+  min(cooled.stages[cooled.stages.size - 1].kelvin, sensed?.result else cooled.start_kelvin)
+}
+
 test "the rules hold in any lab, with any trips and any order of tasks" (drawn: Drawn)
     with Plant = Simulator.new(drawn.lab(), drawn.planned_trips()) {
   lab = drawn.lab()
@@ -294,6 +337,6 @@ test "the rules hold in any lab, with any trips and any order of tasks" (drawn: 
     not is_awaiting_restart(lab, name) or is_first_boil_off(lab, name, vent)
   }
 
-  expect started.all(cooled => Plant.temperature(cooled.name) == cooled.stages.last()?.kelvin)
+  expect started.all(cooled => Plant.temperature(cooled.name) == final_kelvin(cooled))
   expect Plant.gauge().open_vents.is_empty()
 }

@@ -25,6 +25,7 @@ data DrawnTank { start_bar: UpToTen, limit_extra: Fraction, recovery: Recovery }
 data DrawnCryostat {
   is_on_south: Bool,
   is_left_out: Bool,
+  start: DrawnKelvin?,
   warm_rate: Rate,
   resume: DrawnKelvin?,
   boil_off: (DrawnKelvin, DrawnVent)?,
@@ -81,6 +82,7 @@ pub fn Drawn.lab(self) -> Lab {
       Cryostat {
         name: names[index],
         compressor: compressor_name(drawn.is_on_south),
+        start_kelvin: drawn.start.map(at => at.kelvin()) else 295,
         warm_kelvin_per_minute: drawn.warm_rate.per_minute,
         resume_kelvin: drawn.resume.map(warmest => warmest.kelvin()),
         boil_off: drawn.boil_off.map(((at, gas)) => boil_off_of(at, gas.vent())),

@@ -22,7 +22,7 @@ type Activity =
 type Unit {
   cryostat: Cryostat,
   timing: Int,
-  kelvin: Kelvin = 295,
+  kelvin: Kelvin,
   stage: Int = 0,
   finished: List<Int> = [],
   owes_boil_off: Bool = false,
@@ -36,8 +36,12 @@ pub fn summary(lab: Lab, started: [Cryostat], trips: [Trip]) -> List<Text> {
 
 // Returns each cooldown, in the order they began.
 fn timings(lab: Lab, started: [Cryostat], trips: [Trip]) -> List<Timing> {
-  var units =
-    List.filled_by(started.size, index => Unit { cryostat: started[index], timing: index })
+  var units = List.filled_by(started.size, index => Unit {
+    cryostat: started[index],
+    timing: index,
+    kelvin: started[index].start_kelvin,
+  })
+
   var found = started.map(cryostat => Timing { cryostat: cryostat.name, start: 0 })
   var pressure: Bar = lab.tank.start_bar, now = 0
   while units.any(unit => unit.activity is not :cold) or trips.any(trip => trip.minute >= now) {
@@ -95,7 +99,7 @@ fn Unit.step(edit self, now: Int, is_stopped: Bool) {
         @finished = @finished.filter(index => @kelvin <= @cryostat.stages[index].kelvin)
         @begin_next_stage()
       }
-      :cooling if @kelvin == stage.kelvin => @activity = :holding(now + stage.hold_minutes)
+      :cooling if @kelvin <= stage.kelvin => @activity = :holding(now + stage.hold_minutes)
       :holding(until) if until == now and stage.vent is not none => @activity = :queued(now)
       :holding(until) | :venting(until, _) if until == now => {
         @finished.push(@stage)
