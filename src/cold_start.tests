@@ -221,3 +221,47 @@ test "starting cold doesn't start a cooldown" with scenarios {
 
   expect_output(described, "alder", expected)
 }
+
+test "a cryostat that wasn't started takes its turn to boil off, and isn't in the summary"
+    with scenarios {
+  described = `
+    { "tank": { "limit_bar": 10, "start_bar": 8, "recovery_bar_per_minute": 0.5 },
+      "compressors": [{ "name": "north", "restart_minutes": 10 },
+                      { "name": "south", "restart_minutes": 10 }],
+      "cryostats": [
+        { "name": "alder", "compressor": "south",
+          "stages": [
+            { "name": "base", "kelvin": 195, "kelvin_per_minute": 100,
+              "vent": { "rise_bar": 4, "minutes": 2 } } ] },
+        { "name": "birch", "compressor": "north", "start_kelvin": 10,
+          "boil_off": { "kelvin": 10, "rise_bar": 5, "minutes": 2 },
+          "stages": [
+            { "name": "base", "kelvin": 4, "kelvin_per_minute": 5 } ] } ] }
+    `
+
+  expected = """
+      0h00m  alder  cooldown begins
+      0h00m  alder  base: set-point 195 K
+      0h01m  north  tripped
+      0h01m  north  warm-up command sent to birch
+      0h01m  alder  base: sensor confirms 195 K
+      0h01m  alder  base: waiting for the tank to fall to 6 bar
+      0h02m  alder  base: waiting for birch to finish its vent
+      0h02m  birch  boil-off: waiting for the tank to fall to 5 bar
+      0h06m  birch  boil-off: vent opens for 5 bar, tank at 5 bar
+      0h08m  birch  boil-off: vent closes, tank at 9 bar
+      0h08m  alder  base: waiting for the tank to fall to 6 bar
+      0h11m  north  restarted
+      0h14m  alder  base: vent opens for 4 bar, tank at 6 bar
+      0h16m  alder  base: vent closes, tank at 9 bar
+      0h16m  alder  cold
+
+    alder took 0h16m, from 0h00m to 0h16m, and waited for 0h13m of that
+      base: 0h01m from 0h01m, for the tank to fall to 6 bar
+      base: 0h06m from 0h02m, for birch to finish its vent
+      base: 0h06m from 0h08m, for the tank to fall to 6 bar
+
+    """
+
+  expect_output(described, "alder --trip north@0h01m", expected)
+}

@@ -1,4 +1,4 @@
-// Runs the lab, with a task for each compressor and for each cooldown. The caller provides the
+// Runs the lab, with a task for each compressor and for each cryostat. The caller provides the
 // Plant.
 import ./lab { Cryostat, Lab }
 import ./logbook { Entry, Inbox, Logbook }
@@ -8,15 +8,15 @@ import ./supervisor
 import ./turns { Roster, Turns }
 import ./venting { Line, VentLine }
 
-// Returns once every trip has been handled and every cryostat in `started` is cold. `on_entry` gets
-// each step as it happens.
+// Returns once every trip has been handled, with the boil-offs that it leads to, and every cryostat
+// in `started` is cold. `on_entry` gets each step as it happens.
 pub fn run(lab: Lab, started: [Cryostat], on_entry: fn(Entry)) {
   // Each command is only reached through the functions that have the claims about it.
   claim never uses Plant.open_vent except [venting.try_open]
   claim never uses venting.try_open except [sequence.run_vent, sequence.run_boil_off]
   claim never uses Plant.close_vent except [sequence.run_vent, sequence.run_boil_off]
   claim never uses sequence.run_vent except [sequence.run_stages]
-  claim never uses sequence.run_boil_off except [sequence.finish_warm_up]
+  claim never uses sequence.run_boil_off except [sequence.finish_warm_up, sequence.stand_by]
   claim never uses sequence.finish_warm_up except [sequence.cool_down]
   claim never uses Plant.cool_to except [sequence.run_stages, sequence.keep_cold]
   claim never uses sequence.run_stages except [sequence.cool_down]
@@ -29,13 +29,19 @@ pub fn run(lab: Lab, started: [Cryostat], on_entry: fn(Entry)) {
   // A trip goes through all of the lab's cryostats, and not just those that were started.
   claim before supervisor.handle_trip(_, cryostats) { cryostats == lab.cryostats }
 
+  started_names = Set.of(started.map(cryostat => Text(cryostat.name)))
   with Turns = Roster.new(), Logbook = Inbox.new(lab.ranks()), VentLine = Line.new(lab.ranks()) {
     turns.run(
-      lab.compressors.size + started.size,
+      lab.compressors.size + lab.cryostats.size,
       index => if lab.compressors.get(index) is some(compressor) {
         supervisor.run(compressor, lab.cryostats)
       } else {
-        sequence.run(started[index - lab.compressors.size])
+        cryostat = lab.cryostats[index - lab.compressors.size]
+        if started_names.has(cryostat.name) {
+          sequence.run(cryostat)
+        } else {
+          sequence.stand_by(cryostat)
+        }
       },
       () => for entry in Logbook.take_all() { on_entry(entry) },
       () => Plant.advance(),

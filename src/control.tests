@@ -178,6 +178,28 @@ test "a dependent that wasn't started is warmed too, and never cooled"
   expect before Plant.cool_to(name, _, _) { name == "a" }
 }
 
+// Warming by 10 K a minute, a passes its boil-off's kelvin five minutes after a trip.
+const precooled = lab_of([
+  Cryostat {
+    ..cryostat("a", [stage("base", 4)]),
+    start_kelvin: 10,
+    warm_kelvin_per_minute: 10,
+    resume_kelvin: 200,
+    boil_off: BoilOff { kelvin: 50, rise_bar: 2, minutes: 2 },
+  },
+  cryostat("b", [stage("base", 195)], "south"),
+])
+
+test "a dependent that wasn't started boils off once, even if all else is over by then"
+    with Plant = Simulator.new(precooled, north_trips(each([3], [3, 9], [3, 30]))) {
+  var lines = List<Text>()
+  run(precooled, precooled.select(["b"]), entry => lines.push(entry.line(1).trim_start()))
+  expect lines.filter(line => line.contains("  a  ")).join("\n") == """
+    0h08m  a  boil-off: vent opens for 2 bar, tank at 0 bar
+    0h10m  a  boil-off: vent closes, tank at 0 bar
+    """
+}
+
 const resumable =
   lab_of([Cryostat { ..cryostat("a", [stage("base", 95)], "south"), resume_kelvin: 100 }])
 
@@ -296,12 +318,12 @@ fn is_awaiting_restart(lab: Lab, name: Str) -> Bool {
   lab.compressors.any(compressor => warmed_since_restart(lab, compressor.name).has(name))
 }
 
-// Whether that's the cryostat's boil-off, and it has opened no other vent since its last set-point
-// and the warm-up command that followed.
+// Whether that's the cryostat's boil-off, and it has opened no other vent since its last set-point,
+// if it's had one, and the warm-up command that followed.
 fn is_first_boil_off(lab: Lab, name: Str, vent: Vent) -> Bool {
-  set_point = Plant.cool_to.calls.last_where(call => call.args.cryostat == name) else return false
+  set_point = Plant.cool_to.calls.last_where(call => call.args.cryostat == name)
   warm_up = Plant.warm_up.calls.first_where(
-    call => call.args.cryostat == name and call.start_index > set_point.start_index
+    call => call.args.cryostat == name and call.start_index > (set_point?.start_index else -1)
   ) else return false
   lab.select([name])[0].boil_off?.vent() == vent
     and not Plant.open_vent.calls.any(
@@ -339,4 +361,17 @@ test "the rules hold in any lab, with any trips and any order of tasks" (drawn: 
 
   expect started.all(cooled => Plant.temperature(cooled.name) == final_kelvin(cooled))
   expect Plant.gauge().open_vents.is_empty()
+
+  for left_out in lab.cryostats.filter(one => not started.has(one)) {
+    is_tripped = drawn.planned_trips().any(trip => trip.compressor == left_out.compressor)
+    owed: List<Vent> = match left_out.boil_off {
+      some(boil_off) if is_tripped and left_out.start_kelvin <= boil_off.kelvin => [boil_off.vent()]
+      else => []
+    }
+
+    opened = Plant.open_vent.calls.filter(call => call.args.cryostat == left_out.name)
+    expect opened.map(call => call.args.vent) == owed
+    expect not Plant.cool_to.calls.any(call => call.args.cryostat == left_out.name)
+    expect is_tripped or Plant.temperature(left_out.name) == left_out.start_kelvin
+  }
 }

@@ -10,6 +10,7 @@ type Timing { cryostat: Text, start: Int, end: Int = 0, waited: List<IdleMinute>
 type IdleMinute { minute: Int, stage: Text, reason: Text, asked_at: Int? = none }
 
 type Activity =
+  | left_alone
   | cooling
   | holding(until: Int)
   | queued(since: Int)
@@ -17,11 +18,11 @@ type Activity =
   | warming
   | cold
 
-// `timing` is the index of its latest cooldown, and `finished` has the indexes of stages. While
-// it owes a boil-off, that's what it's queued for or venting.
+// `timing` is the index of its latest cooldown, if it was started, and `finished` has the indexes
+// of stages. While it owes a boil-off, that's what it's queued for or venting.
 type Unit {
   cryostat: Cryostat,
-  timing: Int,
+  timing: Int?,
   kelvin: Kelvin,
   stage: Int = 0,
   finished: List<Int> = [],
@@ -36,15 +37,23 @@ pub fn summary(lab: Lab, started: [Cryostat], trips: [Trip]) -> List<Text> {
 
 // Returns each cooldown, in the order they began.
 fn timings(lab: Lab, started: [Cryostat], trips: [Trip]) -> List<Timing> {
-  var units = List.filled_by(started.size, index => Unit {
-    cryostat: started[index],
-    timing: index,
-    kelvin: started[index].start_kelvin,
-  })
+  var units = List<Unit>(), found = List<Timing>()
+  for cryostat in lab.cryostats {
+    if started.has(cryostat) {
+      units.push(Unit { cryostat, timing: found.size, kelvin: cryostat.start_kelvin })
+      found.push(Timing { cryostat: cryostat.name, start: 0 })
+    } else {
+      units.push(Unit {
+        cryostat,
+        timing: none,
+        kelvin: cryostat.start_kelvin,
+        activity: :left_alone,
+      })
+    }
+  }
 
-  var found = started.map(cryostat => Timing { cryostat: cryostat.name, start: 0 })
   var pressure: Bar = lab.tank.start_bar, now = 0
-  while units.any(unit => unit.activity is not :cold) or trips.any(trip => trip.minute >= now) {
+  while units.any(unit => unit.is_under_way()) or trips.any(trip => trip.minute >= now) {
     for edit unit in units {
       if trips.has(Trip { compressor: unit.cryostat.compressor, minute: now }) {
         if unit.activity is :cold {
@@ -57,12 +66,13 @@ fn timings(lab: Lab, started: [Cryostat], trips: [Trip]) -> List<Timing> {
 
       if unit.activity is :cold { continue }
       unit.step(now, is_stopped(lab, trips, unit.cryostat.compressor, now))
-      found[unit.timing].end = now
+      if unit.timing is some(timing) { found[timing].end = now }
     }
 
     open_next_vent(edit units, lab.tank.limit_bar - pressure, now)
     for index, unit in units {
-      if idle_minute(lab, units, index, now) is some(idle) { found[unit.timing].waited.push(idle) }
+      timing = unit.timing else continue
+      if idle_minute(lab, units, index, now) is some(idle) { found[timing].waited.push(idle) }
     }
 
     for edit unit in units { pressure += unit.pass_minute(now) }
@@ -81,6 +91,8 @@ fn is_stopped(lab: Lab, trips: [Trip], name: Str, now: Int) -> Bool {
   )
 }
 
+fn Unit.is_under_way(self) -> Bool { @timing is not none and @activity is not :cold }
+
 // Does all that takes no time.
 fn Unit.step(edit self, now: Int, is_stopped: Bool) {
   loop {
@@ -91,6 +103,7 @@ fn Unit.step(edit self, now: Int, is_stopped: Bool) {
         @owes_boil_off = false
         @activity = :warming
       }
+      :warming if @timing is none => return
       :warming if @kelvin == 295 and not is_stopped => {
         @finished = []
         @begin_next_stage()

@@ -1,4 +1,5 @@
-// The task that takes one cryostat through its stages, and recovers it after a trip.
+// The task that takes one cryostat through its stages, and recovers it after a trip. One that
+// wasn't started has a task too, for its boil-off.
 import ./lab { BoilOff, Cryostat, Stage, Vent }
 import ./logbook { Obstacle, note }
 import ./plant { Plant }
@@ -45,6 +46,21 @@ pub fn run(cryostat: Cryostat) {
     // A trip warms a cold cryostat too, which then needs another cooldown.
     stay_cold(cryostat) catch Tripped(_) { continue }
     return
+  }
+}
+
+// A cryostat that wasn't started may be cold all the same, and then a trip boils it off. Nothing
+// cools it again, so that happens at most once.
+pub fn stand_by(cryostat: Cryostat) {
+  boil_off = cryostat.boil_off else return
+  turns.wait_for(:stages)
+  if Plant.temperature(cryostat.name) > boil_off.kelvin { return }
+
+  while Plant.is_warming(cryostat.name) or Plant.has_trips_ahead(cryostat.compressor) {
+    turns.wait_for(:stages)
+    if Plant.temperature(cryostat.name) > boil_off.kelvin {
+      return run_boil_off(cryostat, boil_off)
+    }
   }
 }
 

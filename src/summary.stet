@@ -23,7 +23,8 @@ pub fn Summary.add(edit self, entry: Entry) {
     })
   }
 
-  index = @under_way.get(entry.subject) else return  // The entry is a compressor's.
+  // A compressor has no cooldown, and nor has a cryostat that wasn't started.
+  index = @under_way.get(entry.subject) else return
   @cooldowns[index].add(entry)
   if entry.event is :cold { @under_way.swap_remove(entry.subject) }
 }
