@@ -11,7 +11,7 @@ import subprocess
 import sys
 from decimal import Decimal
 
-CRYOSTATS = int(sys.argv[1]) if len(sys.argv) > 1 else 100
+CRYOSTATS = int(sys.argv[1]) if len(sys.argv) > 1 else 112  # 100 of them are started
 COMPRESSORS = 8
 LIMIT = 10
 TRIP_HOURS = [3, 40, 200]
@@ -41,6 +41,10 @@ for i, cryostat in enumerate(cryostats):
     if i % 7 > 2:
         kelvin = [1, 4.2, 77, 210, 25][i // 2 % 5]
         cryostat["boil_off"] = {"kelvin": kelvin, "rise_bar": 1 + i % LIMIT, "minutes": 1 + i % 6}
+    if i % 4 > 1:
+        cryostat["start_kelvin"] = [0.5, 4, 34.5, 77, 250, 295][i // 4 % 6]
+
+started = [cryostat["name"] for i, cryostat in enumerate(cryostats) if i % 9 != 6]
 
 compressors = [{"name": f"compressor{i}", "restart_minutes": i * 10} for i in range(COMPRESSORS)]
 tank = {"limit_bar": LIMIT, "start_bar": LIMIT, "recovery_bar_per_minute": 0.2}
@@ -48,7 +52,8 @@ with open("large.json", "w") as file:
     json.dump({"tank": tank, "compressors": compressors, "cryostats": cryostats}, file)
 
 trips = [f"--trip=compressor{i}@{hour + i}h" for i in range(COMPRESSORS) for hour in TRIP_HOURS]
-output = subprocess.check_output([os.environ["PROGRAM"], "large.json", *trips], text=True)
+command = [os.environ["PROGRAM"], "large.json", *started, *trips]
+output = subprocess.check_output(command, text=True)
 log, summary = output.split("\n\n")
 
 venting = None
@@ -89,8 +94,8 @@ for line in log.splitlines():
         assert Decimal(match[1]) <= unconfirmed.pop(subject), line
 
 assert restarts == len(trips)
-assert log.count("vent opens") >= CRYOSTATS * len(SET_POINTS)
-assert all(last_step[cryostat["name"]] == "cold" for cryostat in cryostats)
+assert log.count("vent opens") >= len(started) * len(SET_POINTS)
+assert all(last_step[name] == "cold" for name in started)
 assert summary.count(" took ") == log.count("cooldown begins")
 
 
@@ -108,7 +113,8 @@ class Followed:
 
     def __init__(self, cryostat):
         self.cryostat = cryostat
-        self.minute, self.kelvin, self.target, self.rate = 0, 295, 295, 0
+        self.kelvin = cryostat.get("start_kelvin", 295)
+        self.minute, self.target, self.rate = 0, self.kelvin, 0
         self.finished = []  # the stages that it has finished, and not warmed above since
         self.running = None  # the stage that it's in
         self.boil_offs_owed = 0
@@ -133,6 +139,8 @@ class Followed:
             self.boil_offs_owed -= 1
         elif match := re.search(r"resuming at (\S+) K", step):
             assert float(match[1]) == self.kelvin <= self.cryostat["resume_kelvin"]
+        elif match := re.search(r"sensor confirms (\S+) K", step):
+            assert float(match[1]) == self.kelvin
         elif "set-point" in step or step == "cold":
             assert self.boil_offs_owed == 0
             self.finished += [self.running] if self.running else []
@@ -142,8 +150,9 @@ class Followed:
                 self.running, self.target = None, self.kelvin
             else:
                 self.running = left[0]
-                self.target, self.rate = left[0]["kelvin"], left[0]["kelvin_per_minute"]
-                assert step == f"{left[0]['name']}: set-point {self.target} K"
+                self.target = min(left[0]["kelvin"], self.kelvin)
+                self.rate = left[0]["kelvin_per_minute"]
+                assert step == f"{left[0]['name']}: set-point {left[0]['kelvin']} K"
 
 
 followed = {cryostat["name"]: Followed(cryostat) for cryostat in cryostats}
@@ -160,6 +169,14 @@ for line in log.splitlines():
             raise AssertionError(line) from failure
 
 assert all(step in log for step in ["resuming at", "starting from the first", "boil-off: waiting"])
+
+# Every compressor trips, so each cryostat that wasn't started ends up warm, and owing nothing.
+left_out = followed.keys() - started
+for name in left_out:
+    followed[name].advance(followed[name].minute + 10_000)
+    assert followed[name].boil_offs_owed == 0 and followed[name].target == 295, name
+
+assert any(name in last_step for name in left_out)
 
 cooldowns = []  # each one's cryostat and its steps, in the order that they began
 under_way = {}
