@@ -26,6 +26,11 @@ pub fn run(lab: Lab, started: [Cryostat], on_entry: fn(Entry)) {
   claim never uses Plant.restart except [supervisor.handle_trip]
   claim never uses supervisor.handle_trip except [supervisor.run]
 
+  // Only the cryostats that were asked for get a cooldown, however cold the others are.
+  claim before sequence.run(cryostat) {
+    any asked in started { asked.name == cryostat.name }
+  }
+
   // A trip goes through all of the lab's cryostats, and not just those that were started.
   claim before supervisor.handle_trip(_, cryostats) { cryostats == lab.cryostats }
 

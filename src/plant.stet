@@ -52,11 +52,25 @@ pub type Simulator {
       if (old self).is_stopped(name) { @is_stopped(name) }
     }
   }
+  // Only a minute's passing changes a temperature, and without a warm-up command it never rises.
+  claim every method except [advance, motor, ramp] {
+    every name: Text { @kelvin_of(name) == (old self).kelvin_of(name) }
+  }
+  claim every method except [motor, ramp] {
+    every name: Text {
+      if (old self).kelvin_of(name) is some(was) and not (old self).has_warm_up(name) {
+        @kelvin_of(name) is some(kelvin) and kelvin <= was
+      }
+    }
+  }
 
 // A cryostat's temperature moves toward its target at a steady rate.
 type Ramp { kelvin: Kelvin, target: Kelvin, per_minute: Kelvin = 0, is_warming: Bool = false }
+  claim @per_minute >= 0 and (@is_warming or @target <= @kelvin)
 
 type Motor { is_running: Bool = true, trips_ahead: Set<Minutes> = Set() }
+
+spec fn Simulator.kelvin_of(self, cryostat: Str) -> Kelvin? { @cryostats.get(cryostat)?.kelvin }
 
 spec fn Simulator.has_warm_up(self, cryostat: Str) -> Bool {
   @cryostats.get(cryostat) is some(ramp) and ramp.is_warming
@@ -67,6 +81,13 @@ spec fn Simulator.is_stopped(self, compressor: Str) -> Bool {
 }
 
 pub fn Simulator.new(lab: Lab, trips: [Trip] = []) -> Simulator {
+  // Each cryostat starts at its `start_kelvin`, as long as no other has its name.
+  claim every cryostat in lab.cryostats {
+    any named in lab.cryostats {
+      named.name == cryostat.name and result.kelvin_of(cryostat.name) == named.start_kelvin
+    }
+  }
+
   var simulator = Simulator {
     cryostats: Map.of(
       lab.cryostats,
@@ -100,7 +121,11 @@ fn Simulator.trip_compressors(edit self) {
   }
 }
 
-fn Simulator.temperature(self, cryostat: Str) -> Kelvin { @ramp(cryostat).kelvin }
+fn Simulator.temperature(self, cryostat: Str) -> Kelvin {
+  claim @kelvin_of(cryostat) == result
+
+  @ramp(cryostat).kelvin
+}
 
 fn Simulator.cool_to(edit self, cryostat: Str, kelvin: PositiveKelvin, per_minute: PositiveKelvin) {
   claim every name: Text {
@@ -169,6 +194,9 @@ fn Simulator.ramp(self, cryostat: Str) -> edit Ramp {
 fn Ramp.at(kelvin: Kelvin) -> Ramp { Ramp { kelvin, target: kelvin } }
 
 fn Ramp.advance(edit self) {
+  // It moves toward its target, and never past it.
+  claim min(old @kelvin, @target) <= @kelvin <= max(old @kelvin, @target)
+
   @kelvin += (@target - @kelvin).clamp(-@per_minute, @per_minute)
 }
 
