@@ -52,6 +52,12 @@ pub type Simulator {
       if (old self).is_stopped(name) { @is_stopped(name) }
     }
   }
+  // Only a warm-up command begins a warm-up.
+  claim every method except [warm_up, motor, ramp] {
+    every name: Text {
+      if @has_warm_up(name) { (old self).has_warm_up(name) }
+    }
+  }
   // Only a minute's passing changes a temperature, and without a warm-up command it never rises.
   claim every method except [advance, motor, ramp] {
     every name: Text { @kelvin_of(name) == (old self).kelvin_of(name) }
@@ -87,6 +93,8 @@ pub fn Simulator.new(lab: Lab, trips: [Trip] = []) -> Simulator {
       named.name == cryostat.name and result.kelvin_of(cryostat.name) == named.start_kelvin
     }
   }
+
+  claim every name: Text { not result.has_warm_up(name) }
 
   var simulator = Simulator {
     cryostats: Map.of(
@@ -128,6 +136,7 @@ fn Simulator.temperature(self, cryostat: Str) -> Kelvin {
 }
 
 fn Simulator.cool_to(edit self, cryostat: Str, kelvin: PositiveKelvin, per_minute: PositiveKelvin) {
+  claim not @has_warm_up(cryostat)
   claim every name: Text {
     name == cryostat or @has_warm_up(name) == (old self).has_warm_up(name)
   }
@@ -138,6 +147,9 @@ fn Simulator.cool_to(edit self, cryostat: Str, kelvin: PositiveKelvin, per_minut
 
 fn Simulator.warm_up(edit self, cryostat: Str, per_minute: PositiveKelvin) {
   claim @has_warm_up(cryostat)
+  claim every name: Text {
+    name == cryostat or @has_warm_up(name) == (old self).has_warm_up(name)
+  }
 
   edit ramp = @ramp(cryostat)
   ramp = Ramp { ..ramp, target: room_temperature, per_minute, is_warming: true }
