@@ -30,13 +30,23 @@ three decimal places, and minutes are whole. Fields in brackets are optional.
 |-|-|
 | `tank` | `limit_bar`, `recovery_bar_per_minute`, [`start_bar`, 0]. Recovery empties it to 0 bar |
 | each of `compressors` | `name`, and `restart_minutes`, which is how long a trip stops it for |
-| each of `cryostats` | `name`, `compressor`, `stages`, [`warm_kelvin_per_minute`, 1], [`resume_kelvin`], [`boil_off`] |
+| each of `cryostats` | `name`, `compressor`, `stages`, [`start_kelvin`, 295], [`warm_kelvin_per_minute`, 1], [`resume_kelvin`], [`boil_off`] |
 | each of `stages` | `name`, the set-point `kelvin`, `kelvin_per_minute`, [`hold_minutes`, 0], [`vent`] |
 | `vent` | `rise_bar`, which is what its gas adds to the tank, and `minutes` |
 | `boil_off` | `kelvin`, and a vent's `rise_bar` and `minutes` |
 
-Cryostats start at 295 K. A stage cools to its set-point, holds it, and then vents. It can't be
-warmer than the stage before it. NOTES.md has the finer rules.
+A stage cools to its set-point, holds it, and then vents. It can't be warmer than the stage before
+it. NOTES.md has the finer rules.
+
+## Starting cold
+`start_kelvin` is what a cryostat's sensor reads at 0h00m. It must be above 0 and at most 295 K, which
+is room temperature. With `"start_kelvin": 80`, the example's alder takes 3h03m, and nobody waits.
+- Every stage still runs, with its hold and vent. A set-point that's no colder than the reading is
+  confirmed at once, and the cryostat stays at that reading.
+- Starting over after a trip is from 295 K, and not from `start_kelvin`.
+- The command line still chooses which cryostats are cooled. One that's left out stays at its
+  `start_kelvin` until a trip warms it. If it then owes a boil-off, it vents that like any other,
+  which can make the others wait. It's in the log, but has no cooldown in the summary.
 
 ## After a trip
 Cryostats get their warm-up commands in the file's order, warm to 295 K, and start over once the
@@ -117,8 +127,16 @@ compressor is back. Two optional fields change that. Each has a temperature abov
   its next set-point, and it vents no more of them than there were crossings. Each has all of its gas
   and exactly its minutes, and keeps its place in the line through any trip. That the sensor is read
   in time to see every crossing is only tested.
+- A cryostat that wasn't started gets no set-point. It vents one boil-off if its readings go past that
+  `kelvin`, and none otherwise. Until they do, its task watches for as long as it's warming or has a
+  trip to come.
 
 **Stages**
+- In the simulator, a cryostat starts at its `start_kelvin`, and its sensor reads its temperature. That
+  only changes as a minute passes, and only rises between a warm-up command and the next set-point.
+  So a set-point never warms it.
+- Only the cryostats that were started get a cooldown, and the first begins with no stage finished,
+  however cold the cryostat is. Finding them from the command line is only tested.
 - In each pass through the stages that it hasn't kept, a cryostat gets their set-points in order, each
   at its stage's rate and only after its sensor has confirmed the ones before. No hold or vent of
   theirs is skipped, and a hold that no trip cuts short lasts its minutes.
@@ -134,13 +152,14 @@ These proofs count a minute as one wait of a task. They don't say that a run end
   that's waiting for a phase gets its turn before the next.
 - That the tasks are started on the right equipment and together keep the rules above, and that every
   cooldown ends. These run on generated labs and trips, with the tasks in many orders.
-- That the simulator trips a compressor at the minutes asked for, and that a sensor reads its
-  cryostat's temperature.
+- That the simulator trips a compressor at the minutes asked for.
+- That a cryostat stays at its reading, and gets no colder, before its first set-point or under one
+  that's no colder than that reading.
 - The summary, word for word against a plain model: each cooldown's times, and each wait's stage,
   start, length and reason. That also covers how fast the simulator cools, warms and recovers gas,
   the minute in which a cryostat resumes or asks to boil off, and who it names in the line.
 - That a cryostat which keeps every stage stops warming.
-- In a run of 100 cryostats through the built program, that the summary agrees with the log, that no
+- In a run of 112 cryostats through the built program, that the summary agrees with the log, that no
   stage is wrongly skipped, and that each boil-off is vented once and in full.
 - The wording of the log, reading the command line, and the rest of reading the lab, including that
   no two pieces of equipment have names that look the same.
