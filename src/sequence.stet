@@ -132,8 +132,9 @@ spec fn may_cool_again(cryostat: Cryostat) -> Bool {
     }
 }
 
-// `already_finished` counts the stages that an earlier cooldown finished.
-fn cool_down(cryostat: Cryostat, already_finished: Size) {
+// `already_finished` counts the stages that an earlier cooldown finished. It's inline because a
+// long line for the tank measured 6% slower otherwise.
+inline fn cool_down(cryostat: Cryostat, already_finished: Size) {
   // A warm-up is told how far the last pass got, and the next pass skips just what that kept.
   claim before finish_warm_up(warmed, finished) {
     warmed == cryostat and is_progress(finished, already_finished)
