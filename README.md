@@ -98,71 +98,70 @@ compressor is back. Two optional fields change that. Each has a temperature abov
       warm-up: 0h14m from 8h16m, for north to restart
 
 ## What's proved
-**The tank**
-- Two vents are never open at once, and the tank is never over the lab's limit, after any sequence of
-  attempts to vent, closes and minutes. That's proved of the real check running on the real simulator
-  ([src/tank_safety.stet](src/tank_safety.stet)). It carries over to tasks because the check can't
-  wait and is the only way to open a vent, which the compiler checks.
-- A vent opens only if all of its gas fits. The first in line is held back only by an open vent or a
-  lack of room. In each minute, the tank loses no more gas than it can recover.
-- A cryostat opens only its own vent, and closes only the one that it opened: after the vent's
-  minutes, or for a stage's vent in the minute of a trip. A close leaves any other vent alone, and
-  nothing else closes one.
-- The line has boil-offs first, and each kind in order of the minute of asking and then of rank. Only
-  its first may vent. That the rank is the declared order is only tested.
+Each cryostat and each compressor is run by a task of its own. Apart from the first rule below, the
+proofs are about one task at a time, or about the simulator. That the tasks keep time and work
+together, and that the log reports what they did, is [only tested](#whats-only-tested).
 
-**Trips**
-- A compressor's task looks at it every minute that it runs, except while it's waiting to restart it.
-  If it's stopped, exactly the cryostats that it feeds get their warm-up commands at once, in the
-  declared order and each at its own rate. The restart comes `restart_minutes` later. No task
-  ends until the simulator says that its compressor has no trip to come.
-- After its warm-up command, a cryostat gets no set-point and opens no vent but a boil-off's until
-  its compressor is running again, and its sensor reads 295 K, or its `resume_kelvin` or colder.
-  This is proved in parts, of the cryostat's task, the compressor's task and the simulator. No one
-  claim joins them, and they rest on the order of phases.
-- A resume keeps the finished stages, up to the first whose set-point is colder than the reading at
-  that minute. Starting over keeps none, and a stage that a trip cuts short isn't finished. That the
-  cryostat wasn't any warmer earlier in its warm-up is only tested.
-- When a cryostat's readings in a warm-up go past its boil-off's `kelvin`, it vents a boil-off before
-  its next set-point, and it vents no more of them than there were crossings. Each has all of its gas
-  and exactly its minutes, and keeps its place in the line through any trip. That the sensor is read
-  in time to see every crossing is only tested.
-- A cryostat that wasn't started gets no set-point. It vents one boil-off if its readings go past that
-  `kelvin`, and none otherwise. Until they do, its task watches for as long as it's warming or has a
-  trip to come.
+**The tank**
+- Two vents are never open at once, and the tank is never over its limit, in whatever order the
+  cryostats try to vent ([src/tank_safety.stet](src/tank_safety.stet)).
+- A vent opens only if all of its gas fits. The tank loses no more gas in a minute than it can
+  recover. That all of a vent's gas reaches the tank before the vent closes is only tested.
+- A cryostat opens and closes only its own vent. The vent stays open for exactly its minutes, except
+  that a trip closes a stage's vent at once.
+- In the line for the tank, boil-offs come first, and then whoever asked earlier. That ties go in the
+  declared order is only tested.
+- Only the first in line may vent, and it's only refused for an open vent or a lack of room. That it
+  asks again every minute, and so waits no longer than it has to, is only tested.
 
 **Stages**
-- In the simulator, a cryostat starts at its `start_kelvin`, and its sensor reads its temperature. That
-  only changes as a minute passes, and only rises between a warm-up command and the next set-point.
-  So a set-point never warms it.
-- Only the cryostats that were started get a cooldown, and the first begins with no stage finished,
-  however cold the cryostat is. Finding them from the command line is only tested.
-- In each pass through the stages that it hasn't kept, a cryostat gets their set-points in order, each
-  at its stage's rate and only after its sensor has confirmed the ones before. No hold or vent of
-  theirs is skipped, and a hold that no trip cuts short lasts its minutes.
-- A cryostat is only logged as cold once every stage has been kept or run to its end.
-- In a lab that's accepted, each cryostat has a compressor, no stage is warmer than the one before,
-  and every vent and boil-off fits in the empty tank. The simulator and the run both get that whole
-  lab.
+- A cryostat starts at its `start_kelvin`, and its sensor reads its true temperature.
+- A set-point never warms a cryostat. Only a warm-up command does, until the next set-point.
+- A cryostat gets its stages' set-points in order, each at that stage's rate. Unless a trip comes
+  between them, it only gets the next once its sensor has confirmed the last.
+- No stage, hold or vent is skipped, however cold a cryostat starts, apart from the stages that it
+  keeps after a trip. A hold lasts its minutes unless a trip cuts it short. That the hold and the vent
+  wait for the sensor to confirm their own stage's set-point is only tested.
+- A cryostat is only logged as cold once every stage has been run to its end, or kept after a trip.
+- A cryostat that wasn't started gets no cooldown and no set-point.
 
-These proofs count a minute as one wait of a task. They don't say that a run ends, or never panics.
+**Trips**
+- A running compressor is checked every minute, until it has no trip to come. When it trips, exactly
+  the cryostats that it feeds get their warm-up commands at once, in the declared order and each at
+  its own rate. It restarts `restart_minutes` later.
+- After its warm-up command, a cryostat gets no set-point and opens no stage's vent until its
+  compressor is running again, and it reads either 295 K, or its `resume_kelvin` or colder. Each task's
+  part in this is proved, but not the rule as a whole, which needs trips to come first in each minute.
+- A cryostat that resumes keeps its finished stages, up to the first whose set-point is colder than it
+  then reads. One that starts over keeps none. A stage that a trip cuts short isn't finished.
+- Each time a warming cryostat's readings go past its boil-off's `kelvin`, it vents one boil-off, before
+  any further set-point. It vents no others. That goes for one that wasn't started too.
+- A boil-off opens for its whole `rise_bar`, and keeps its open vent or its place through any trip.
+
+**The lab**
+- In a lab that's accepted, each cryostat has a compressor, no stage is warmer than the one before,
+  and every vent and boil-off fits in the empty tank. That whole lab is the one that's run.
 
 ## What's only tested
-- The order of phases: each minute has its trips, then its stages, then its vents, and every task
-  that's waiting for a phase gets its turn before the next.
-- That the tasks are started on the right equipment and together keep the rules above, and that every
-  cooldown ends. These run on generated labs and trips, with the tasks in many orders.
-- That the simulator trips a compressor at the minutes asked for.
-- That a cryostat stays at its reading, and gets no colder, before its first set-point or under one
-  that's no colder than that reading.
+Besides the gaps named above:
+- That every cooldown ends, and that a run doesn't panic.
+- That the right tasks are started, and together keep the rules above. This is tried on generated labs
+  and trips, with the tasks in many orders.
+- That the tasks keep time. Each minute has its trips, then its stages, then its vents, and no task
+  misses its turn. The proofs above take this for granted wherever they count minutes.
+- That a compressor trips at the minutes asked for.
+- That a warming cryostat reads its sensor in time to see each boil-off, and that one which resumes
+  wasn't any warmer earlier in that warm-up.
+- That a cryostat stays at its reading before its first set-point, under a set-point that's no colder
+  than that reading, and when it keeps every stage after a trip.
 - The summary, word for word against a plain model: each cooldown's times, and each wait's stage,
   start, length and reason. That also covers how fast the simulator cools, warms and recovers gas,
   the minute in which a cryostat resumes or asks to boil off, and who it names in the line.
-- That a cryostat which keeps every stage stops warming.
-- In a run of 112 cryostats through the built program, that the summary agrees with the log, that no
-  stage is wrongly skipped, and that each boil-off is vented once and in full.
-- The wording of the log, reading the command line, and the rest of reading the lab, including that
-  no two pieces of equipment have names that look the same.
+- That the log has each step, rightly worded. A run of 112 cryostats through the built program also
+  checks that the summary agrees with the log, that no stage is wrongly skipped, and that each
+  boil-off is vented once and in full.
+- Reading the command line, including which cryostats it starts.
+- The rest of reading the lab, including that no two pieces of equipment have names that look the same.
 
 ## What's checked at run time
 The ranges of a lab's numbers are checked as it's read. Arithmetic that would overflow, or a lookup
