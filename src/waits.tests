@@ -1,0 +1,209 @@
+// Whole runs in which one cryostat waits behind another, and the reasons that it gives.
+import server/scenarios
+import ./recovery { expect_output }
+
+const example: Str = embed "../examples/lab.json"
+
+test "a wait behind a cryostat that never gets to vent is for its turn" with scenarios {
+  described = example.replace(
+    `"kelvin_per_minute": 1.5`,
+    `"kelvin_per_minute": 1.8, "vent": { "rise_bar": 1, "minutes": 2 }`,
+  )
+
+  expected = """
+      0h00m  alder  cooldown begins
+      0h00m  alder  precool: set-point 77 K
+      0h00m  birch  cooldown begins
+      0h00m  birch  precool: set-point 55 K
+      0h00m  cedar  cooldown begins
+      0h00m  cedar  precool: set-point 50 K
+      1h49m  alder  precool: sensor confirms 77 K
+      1h49m  alder  precool: holding for 0h15m
+      2h00m  birch  precool: sensor confirms 55 K
+      2h00m  birch  precool: holding for 0h10m
+      2h04m  alder  precool: vent opens for 6 bar, tank at 0 bar
+      2h10m  birch  precool: waiting for alder to finish its vent
+      2h17m  cedar  precool: sensor confirms 50 K
+      2h17m  cedar  precool: waiting for its turn after birch
+      2h24m  alder  precool: vent closes, tank at 5 bar
+      2h24m  alder  base: set-point 4.2 K
+      2h24m  birch  precool: waiting for the tank to fall to 3 bar
+      3h00m  north  tripped
+      3h00m  north  warm-up command sent to alder
+      3h00m  north  warm-up command sent to birch
+      3h00m  alder  warm-up: waiting for room temperature after north tripped
+      3h00m  birch  warm-up: waiting for room temperature after north tripped
+      3h00m  cedar  precool: vent opens for 1 bar, tank at 3.2 bar
+      3h02m  cedar  precool: vent closes, tank at 4.1 bar
+      3h02m  cedar  condense: set-point 4 K
+      3h30m  north  restarted
+      3h48m  cedar  condense: sensor confirms 4 K
+      3h48m  cedar  condense: vent opens for 5 bar, tank at 1.8 bar
+      3h58m  cedar  condense: vent closes, tank at 6.3 bar
+      3h58m  cedar  base: set-point 0.015 K
+      5h00m  birch  warm-up: done, starting from the first stage
+      5h00m  birch  precool: set-point 55 K
+      5h18m  cedar  base: sensor confirms 0.015 K
+      5h18m  cedar  base: holding for 0h30m
+      5h48m  cedar  cold
+      6h56m  alder  warm-up: done, starting from the first stage
+      6h56m  alder  precool: set-point 77 K
+      7h00m  birch  precool: sensor confirms 55 K
+      7h00m  birch  precool: holding for 0h10m
+      7h10m  birch  precool: vent opens for 7 bar, tank at 0 bar
+      7h35m  birch  precool: vent closes, tank at 5.75 bar
+      7h35m  birch  base: set-point 3 K
+      8h45m  alder  precool: sensor confirms 77 K
+      8h45m  alder  precool: holding for 0h15m
+      9h00m  alder  precool: vent opens for 6 bar, tank at 1.5 bar
+      9h20m  alder  precool: vent closes, tank at 6.5 bar
+      9h20m  alder  base: set-point 4.2 K
+      9h45m  birch  base: sensor confirms 3 K
+      9h45m  birch  cold
+     11h46m  alder  base: sensor confirms 4.2 K
+     11h46m  alder  cold
+
+    alder took 11h46m, from 0h00m to 11h46m, and waited for 3h56m of that
+      warm-up: 3h56m from 3h00m, for room temperature after north tripped
+    birch took 9h45m, from 0h00m to 9h45m, and waited for 2h50m of that
+      precool: 0h14m from 2h10m, for alder to finish its vent
+      precool: 0h36m from 2h24m, for the tank to fall to 3 bar
+      warm-up: 2h00m from 3h00m, for room temperature after north tripped
+    cedar took 5h48m, from 0h00m to 5h48m, and waited for 0h43m of that
+      precool: 0h43m from 2h17m, for its turn after birch
+
+    """
+
+  expect_output(described, "--trip north@3h", expected)
+}
+
+test "a wait for its turn becomes one for a vent in the minute when that opens" with scenarios {
+  described = `
+    { "tank": { "limit_bar": 10, "start_bar": 0, "recovery_bar_per_minute": 0.5 },
+      "compressors": [{ "name": "north", "restart_minutes": 5 }],
+      "cryostats": [
+        { "name": "alder", "compressor": "north",
+          "stages": [
+            { "name": "precool", "kelvin": 95, "kelvin_per_minute": 100,
+              "vent": { "rise_bar": 8, "minutes": 4 } } ] },
+        { "name": "birch", "compressor": "north",
+          "stages": [
+            { "name": "precool", "kelvin": 95, "kelvin_per_minute": 100,
+              "vent": { "rise_bar": 8, "minutes": 4 } } ] },
+        { "name": "cedar", "compressor": "north",
+          "stages": [
+            { "name": "precool", "kelvin": 95, "kelvin_per_minute": 100,
+              "vent": { "rise_bar": 1, "minutes": 2 } } ] },
+        { "name": "elm", "compressor": "north",
+          "stages": [
+            { "name": "precool", "kelvin": 95, "kelvin_per_minute": 100,
+              "vent": { "rise_bar": 1, "minutes": 1 } } ] } ] }
+    `
+
+  expected = """
+      0h00m  alder  cooldown begins
+      0h00m  alder  precool: set-point 95 K
+      0h00m  birch  cooldown begins
+      0h00m  birch  precool: set-point 95 K
+      0h00m  cedar  cooldown begins
+      0h00m  cedar  precool: set-point 95 K
+      0h00m  elm    cooldown begins
+      0h00m  elm    precool: set-point 95 K
+      0h02m  alder  precool: sensor confirms 95 K
+      0h02m  birch  precool: sensor confirms 95 K
+      0h02m  cedar  precool: sensor confirms 95 K
+      0h02m  elm    precool: sensor confirms 95 K
+      0h02m  alder  precool: vent opens for 8 bar, tank at 0 bar
+      0h02m  birch  precool: waiting for alder to finish its vent
+      0h02m  cedar  precool: waiting for its turn after birch
+      0h02m  elm    precool: waiting for its turn after cedar
+      0h06m  alder  precool: vent closes, tank at 6 bar
+      0h06m  alder  cold
+      0h06m  birch  precool: waiting for the tank to fall to 2 bar
+      0h14m  birch  precool: vent opens for 8 bar, tank at 2 bar
+      0h14m  cedar  precool: waiting for birch to finish its vent
+      0h18m  birch  precool: vent closes, tank at 8 bar
+      0h18m  birch  cold
+      0h18m  cedar  precool: vent opens for 1 bar, tank at 8 bar
+      0h18m  elm    precool: waiting for cedar to finish its vent
+      0h20m  cedar  precool: vent closes, tank at 8 bar
+      0h20m  cedar  cold
+      0h20m  elm    precool: vent opens for 1 bar, tank at 8 bar
+      0h21m  elm    precool: vent closes, tank at 8.5 bar
+      0h21m  elm    cold
+
+    alder took 0h06m, from 0h00m to 0h06m, and never waited
+    birch took 0h18m, from 0h00m to 0h18m, and waited for 0h12m of that
+      precool: 0h04m from 0h02m, for alder to finish its vent
+      precool: 0h08m from 0h06m, for the tank to fall to 2 bar
+    cedar took 0h20m, from 0h00m to 0h20m, and waited for 0h16m of that
+      precool: 0h12m from 0h02m, for its turn after birch
+      precool: 0h04m from 0h14m, for birch to finish its vent
+    elm took 0h21m, from 0h00m to 0h21m, and waited for 0h18m of that
+      precool: 0h16m from 0h02m, for its turn after cedar
+      precool: 0h02m from 0h18m, for cedar to finish its vent
+
+    """
+
+  expect_output(described, "", expected)
+}
+
+test "a boil-off is waited for in the same way, even one that wasn't started" with scenarios {
+  described = `
+    { "tank": { "limit_bar": 10, "start_bar": 10, "recovery_bar_per_minute": 0.5 },
+      "compressors": [{ "name": "north", "restart_minutes": 5 },
+                      { "name": "south", "restart_minutes": 5 }],
+      "cryostats": [
+        { "name": "alder", "compressor": "north",
+          "stages": [
+            { "name": "precool", "kelvin": 95, "kelvin_per_minute": 100,
+              "vent": { "rise_bar": 6, "minutes": 3 } } ] },
+        { "name": "birch", "compressor": "north",
+          "stages": [
+            { "name": "precool", "kelvin": 95, "kelvin_per_minute": 100,
+              "vent": { "rise_bar": 1, "minutes": 1 } } ] },
+        { "name": "cedar", "compressor": "south", "start_kelvin": 4,
+          "boil_off": { "kelvin": 6, "rise_bar": 4, "minutes": 2 },
+          "stages": [
+            { "name": "precool", "kelvin": 95, "kelvin_per_minute": 100 } ] } ] }
+    `
+
+  expected = """
+      0h00m  alder  cooldown begins
+      0h00m  alder  precool: set-point 95 K
+      0h00m  birch  cooldown begins
+      0h00m  birch  precool: set-point 95 K
+      0h01m  south  tripped
+      0h01m  south  warm-up command sent to cedar
+      0h02m  alder  precool: sensor confirms 95 K
+      0h02m  birch  precool: sensor confirms 95 K
+      0h02m  alder  precool: waiting for the tank to fall to 4 bar
+      0h02m  birch  precool: waiting for its turn after alder
+      0h04m  alder  precool: waiting for its turn after cedar
+      0h04m  cedar  boil-off: waiting for the tank to fall to 6 bar
+      0h06m  south  restarted
+      0h08m  alder  precool: waiting for cedar to finish its vent
+      0h08m  cedar  boil-off: vent opens for 4 bar, tank at 6 bar
+      0h10m  cedar  boil-off: vent closes, tank at 9 bar
+      0h10m  alder  precool: waiting for the tank to fall to 4 bar
+      0h20m  alder  precool: vent opens for 6 bar, tank at 4 bar
+      0h20m  birch  precool: waiting for alder to finish its vent
+      0h23m  alder  precool: vent closes, tank at 8.5 bar
+      0h23m  alder  cold
+      0h23m  birch  precool: vent opens for 1 bar, tank at 8.5 bar
+      0h24m  birch  precool: vent closes, tank at 9 bar
+      0h24m  birch  cold
+
+    alder took 0h23m, from 0h00m to 0h23m, and waited for 0h18m of that
+      precool: 0h02m from 0h02m, for the tank to fall to 4 bar
+      precool: 0h04m from 0h04m, for its turn after cedar
+      precool: 0h02m from 0h08m, for cedar to finish its vent
+      precool: 0h10m from 0h10m, for the tank to fall to 4 bar
+    birch took 0h24m, from 0h00m to 0h24m, and waited for 0h21m of that
+      precool: 0h18m from 0h02m, for its turn after alder
+      precool: 0h03m from 0h20m, for alder to finish its vent
+
+    """
+
+  expect_output(described, "alder birch --trip south@0h01m", expected)
+}
