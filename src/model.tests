@@ -188,8 +188,13 @@ fn idle_minute(lab: Lab, units: [Unit], index: Int, now: Int) -> IdleMinute? {
 
   :queued(since) = unit.activity else return none
   (stage, vent) = unit.wanted_vent()
-  reason = if just_ahead(units, index, now) is some(name) {
-    "{name} to finish its vent"
+  reason = if just_ahead(units, index, now) is some(ahead) {
+    name = units[ahead].cryostat.name
+    if units[ahead].activity is :venting(_, _) {
+      "{name} to finish its vent"
+    } else {
+      "its turn after {name}"
+    }
   } else {
     "the tank to fall to {(lab.tank.limit_bar - vent.rise_bar).text().without_trailing_zeros()} bar"
   }
@@ -197,12 +202,12 @@ fn idle_minute(lab: Lab, units: [Unit], index: Int, now: Int) -> IdleMinute? {
   IdleMinute { minute: now, stage, reason, asked_at: since }
 }
 
-// Whoever vents last before the unit at `index`, which is queued.
-fn just_ahead(units: [Unit], index: Int, now: Int) -> Text? {
-  var ahead: Text? = units.first_where(unit => unit.activity is :venting(_, _))?.cryostat.name
+// The index of whoever vents last before the unit at `index`, which is queued.
+fn just_ahead(units: [Unit], index: Int, now: Int) -> Int? {
+  var ahead: Int? = units.find_where(unit => unit.activity is :venting(_, _))
   for at in line_for_tank(units, now) {
     if at == index { return ahead }
-    ahead = units[at].cryostat.name
+    ahead = at
   }
 
   panic("it's in the line")

@@ -1,5 +1,9 @@
 // Whole runs in which one cryostat waits behind another, and the reasons that it gives.
 import server/scenarios
+import ./control
+import ./drawn { Drawn }
+import ./logbook { Entry }
+import ./plant { Plant, Simulator }
 import ./recovery { expect_output }
 
 const example: Str = embed "../examples/lab.json"
@@ -206,4 +210,45 @@ test "a boil-off is waited for in the same way, even one that wasn't started" wi
     """
 
   expect_output(described, "alder birch --trip south@0h01m", expected)
+}
+
+// `latest` has each subject's latest line at the end of a minute, which says what it spent that
+// minute doing.
+fn expect_true_reasons(latest: Map<Text, Text>) {
+  for _, line in latest {
+    for other, others_line in latest {
+      if line.ends_with("waiting for {other} to finish its vent") {
+        expect others_line.contains("vent opens")
+      }
+
+      if line.ends_with("waiting for its turn after {other}") {
+        expect is_waiting_for_tank(others_line)
+      }
+    }
+  }
+}
+
+fn is_waiting_for_tank(line: Str) -> Bool {
+  line.contains("waiting for") and not line.contains("warm-up")
+}
+
+test "in every minute, a vent that's waited for is open, and a turn is after one that's waiting" (
+  drawn: Drawn,
+) with Plant = Simulator.new(drawn.lab(), drawn.planned_trips()) {
+  lab = drawn.lab()
+  var entries = List<Entry>()
+  simulate(() => control.run(lab, lab.select(drawn.started()), entry => entries.push(entry)))
+
+  var latest = Map<Text, Text>()
+  for minute in entries.chunks_by(entry => entry.minute) {
+    for entry in minute { latest[entry.subject] = entry.line(1) }
+    expect_true_reasons(latest)
+
+    // The lines about the tank come last, one for each cryostat, in the declared order.
+    about_tank = minute
+      .filter(entry => entry.event is :vent_opened(_, _, _) or is_waiting_for_tank(entry.line(1)))
+      .map(entry => entry.subject)
+    expect about_tank == lab.names().filter(name => about_tank.has(name))
+    expect about_tank == minute.last_items(about_tank.size).map(entry => entry.subject)
+  }
 }

@@ -10,6 +10,7 @@ import re
 import subprocess
 import sys
 from decimal import Decimal
+from itertools import groupby
 
 CRYOSTATS = int(sys.argv[1]) if len(sys.argv) > 1 else 112  # 100 of them are started
 COMPRESSORS = 8
@@ -97,6 +98,18 @@ assert restarts == len(trips)
 assert log.count("vent opens") >= len(started) * len(SET_POINTS)
 assert all(last_step[name] == "cold" for name in started)
 assert summary.count(" took ") == log.count("cooldown begins")
+
+# At the end of each minute, the cryostat that a wait names is doing what the wait says.
+doing = {}
+for time, lines in groupby((line.split(None, 2) for line in log.splitlines()), lambda line: line[0]):
+    doing.update((subject, step) for _, subject, step in lines)
+    for subject, step in doing.items():
+        if match := re.search(r"waiting for (\S+) to finish its vent", step):
+            assert "vent opens" in doing[match[1]], (time, subject, step)
+        elif match := re.search(r"waiting for its turn after (\S+)", step):
+            assert re.match(r"(stage\d|boil-off): waiting", doing[match[1]]), (time, subject, step)
+
+assert all(reason in log for reason in ["to finish its vent", "its turn after"])
 
 
 def to_minutes(time):
