@@ -23,6 +23,8 @@
 10. Every boil-off is vented exactly once, in full, before its cryostat's next set-point.
 11. A set-point never warms a cryostat.
 12. Starting cold skips no stage, hold or vent.
+13. A cryostat is said to wait for another to finish its vent only in minutes when that vent is open,
+    and for its turn after another only in minutes when that one is waiting too.
 
 ## Other rules
 - Boil-offs go ahead of every stage's vent that's still waiting, but never interrupt an open vent.
@@ -30,6 +32,10 @@
   one minute. A small vent never passes a large one because that's waiting for room.
 - A cryostat in the line names the one just ahead of it. The first in line names the one that's
   venting, if there is one.
+- A change of reason is a new wait, with its own line in the log and the summary. If the named
+  cryostat's vent opens in the minute when the wait begins, there's only the wait for that vent.
+- A minute's lines about waiting for the tank and opening vents stay together in the declared order,
+  so a wait for a vent can come just above that vent's opening.
 - A vent's whole rise has to fit when it opens, with no credit for what's recovered while it's open.
   Reaching the limit exactly is allowed.
 - A trip warms every cryostat on that compressor, including those that are cold or weren't started.

@@ -18,6 +18,9 @@ The first of those runs ends with:
     cedar took 6h44m, from 0h00m to 6h44m, and waited for 1h14m of that
       condense: 1h14m from 3h30m, for the tank to fall to 5 bar
 
+A cryostat in the line for the tank names the one just ahead of it. It waits `for its turn after birch`
+while birch is waiting too, and `for birch to finish its vent` from the minute when that vent opens.
+
 Time is simulated a minute at a time, and the same input always gives the same output. A simulated
 year of that lab takes under a second. A mistake in the lab's file or on the command line is reported
 before anything runs, with exit code 2.

@@ -246,8 +246,9 @@ test "a cryostat that wasn't started takes its turn to boil off, and isn't in th
       0h01m  north  warm-up command sent to birch
       0h01m  alder  base: sensor confirms 195 K
       0h01m  alder  base: waiting for the tank to fall to 6 bar
-      0h02m  alder  base: waiting for birch to finish its vent
+      0h02m  alder  base: waiting for its turn after birch
       0h02m  birch  boil-off: waiting for the tank to fall to 5 bar
+      0h06m  alder  base: waiting for birch to finish its vent
       0h06m  birch  boil-off: vent opens for 5 bar, tank at 5 bar
       0h08m  birch  boil-off: vent closes, tank at 9 bar
       0h08m  alder  base: waiting for the tank to fall to 6 bar
@@ -258,7 +259,8 @@ test "a cryostat that wasn't started takes its turn to boil off, and isn't in th
 
     alder took 0h16m, from 0h00m to 0h16m, and waited for 0h13m of that
       base: 0h01m from 0h01m, for the tank to fall to 6 bar
-      base: 0h06m from 0h02m, for birch to finish its vent
+      base: 0h04m from 0h02m, for its turn after birch
+      base: 0h02m from 0h06m, for birch to finish its vent
       base: 0h06m from 0h08m, for the tank to fall to 6 bar
 
     """

@@ -81,9 +81,10 @@ test "vents take turns, and wait for room in the tank" with Plant = Simulator.ne
     == """
       0h01m  a  base: vent opens for 8 bar, tank at 0 bar
       0h01m  b  base: waiting for a to finish its vent
-      0h02m  c  base: waiting for b to finish its vent
+      0h02m  c  base: waiting for its turn after b
       0h03m  a  base: vent closes, tank at 6 bar
       0h03m  b  base: waiting for the tank to fall to 3 bar
+      0h06m  c  base: waiting for b to finish its vent
       0h06m  b  base: vent opens for 7 bar, tank at 3 bar
       0h07m  b  base: vent closes, tank at 9 bar
       0h07m  c  base: vent opens for 1 bar, tank at 9 bar
@@ -279,7 +280,7 @@ const misleading_name = lab_of([
 test "a stage that's called boil-off waits its turn, and a trip closes its vent"
     with Plant = Simulator.new(misleading_name, north_trips([6])) {
   log = log_of(misleading_name)
-  expect log.contains("0h01m  c  boil-off: waiting for b to finish its vent\n")
+  expect log.contains("0h01m  c  boil-off: waiting for its turn after b\n")
   expect log.contains("0h06m  c  boil-off: vent closes")
 }
 

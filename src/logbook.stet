@@ -23,8 +23,9 @@ pub type Event =
 
 // What a cryostat has to wait for, before a vent or after a trip.
 pub type Obstacle =
-  | behind(cryostat: Text)  // That one is just ahead in the line for the tank.
-  | tank_above(Bar)         // The gas would only fit at this pressure or less.
+  | behind(cryostat: Text)   // That one is just ahead in the line for the tank, and waiting too.
+  | venting(cryostat: Text)  // That one's vent is open.
+  | tank_above(Bar)          // The gas would only fit at this pressure or less.
   | still_cold(compressor: Text)
   | stopped(compressor: Text)
 
@@ -66,7 +67,8 @@ fn Event.describe(self) -> Text {
 // Completes the words "waiting for".
 pub fn Obstacle.describe(self) -> Text {
   match self {
-    :behind(cryostat) => "{cryostat} to finish its vent"
+    :behind(cryostat) => "its turn after {cryostat}"
+    :venting(cryostat) => "{cryostat} to finish its vent"
     :tank_above(pressure) => "the tank to fall to {show_bar(pressure)}"
     :still_cold(compressor) => "room temperature after {compressor} tripped"
     :stopped(compressor) => "{compressor} to restart"

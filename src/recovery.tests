@@ -45,10 +45,11 @@ test "a cryostat resumes with the stages that it still confirms, or starts over"
       0h10m  cedar  precool: sensor confirms 75 K
       0h10m  alder  precool: vent opens for 2 bar, tank at 0 bar
       0h10m  birch  precool: waiting for alder to finish its vent
-      0h10m  cedar  precool: waiting for birch to finish its vent
+      0h10m  cedar  precool: waiting for its turn after birch
       0h12m  alder  precool: vent closes, tank at 1 bar
       0h12m  alder  base: set-point 5 K
       0h12m  birch  precool: vent opens for 2 bar, tank at 1 bar
+      0h12m  cedar  precool: waiting for birch to finish its vent
       0h14m  birch  precool: vent closes, tank at 2 bar
       0h14m  birch  base: set-point 5 K
       0h14m  cedar  precool: vent opens for 2 bar, tank at 2 bar
@@ -97,7 +98,8 @@ test "a cryostat resumes with the stages that it still confirms, or starts over"
     birch took 0h24m, from 0h00m to 0h24m, and waited for 0h02m of that
       precool: 0h02m from 0h10m, for alder to finish its vent
     cedar took 0h26m, from 0h00m to 0h26m, and waited for 0h04m of that
-      precool: 0h04m from 0h10m, for birch to finish its vent
+      precool: 0h02m from 0h10m, for its turn after birch
+      precool: 0h02m from 0h12m, for birch to finish its vent
     alder took 0h20m, from 1h00m to 1h20m, and waited for 0h10m of that
       warm-up: 0h10m from 1h00m, for north to restart
     birch took 0h51m, from 1h00m to 1h51m, and waited for 0h29m of that
@@ -274,17 +276,19 @@ test "boil-offs pass a waiting vent, and a busy tank can cost a resume" with sce
       0h04m  cedar  warm-up: waiting for north to restart
       0h04m  elm    cooldown begins
       0h04m  elm    warm-up: waiting for north to restart
-      0h05m  birch  base: waiting for elm to finish its vent
+      0h05m  birch  base: waiting for its turn after elm
       0h05m  cedar  boil-off: waiting for alder to finish its vent
-      0h05m  elm    boil-off: waiting for cedar to finish its vent
+      0h05m  elm    boil-off: waiting for its turn after cedar
       0h09m  north  restarted
       0h10m  alder  base: vent closes, tank at 4 bar
       0h10m  alder  cold
       0h10m  cedar  boil-off: waiting for the tank to fall to 3 bar
       0h12m  cedar  boil-off: vent opens for 7 bar, tank at 3 bar
+      0h12m  elm    boil-off: waiting for cedar to finish its vent
       0h14m  cedar  boil-off: vent closes, tank at 9 bar
       0h14m  cedar  warm-up: done, resuming at 115 K
       0h14m  cedar  base: set-point 95 K
+      0h14m  birch  base: waiting for elm to finish its vent
       0h14m  elm    boil-off: vent opens for 1 bar, tank at 9 bar
       0h15m  cedar  base: sensor confirms 95 K
       0h15m  cedar  cold
@@ -302,7 +306,8 @@ test "boil-offs pass a waiting vent, and a busy tank can cost a resume" with sce
     alder took 0h10m, from 0h00m to 0h10m, and never waited
     birch took 0h28m, from 0h00m to 0h28m, and waited for 0h24m of that
       base: 0h03m from 0h02m, for alder to finish its vent
-      base: 0h10m from 0h05m, for elm to finish its vent
+      base: 0h09m from 0h05m, for its turn after elm
+      base: 0h01m from 0h14m, for elm to finish its vent
       base: 0h11m from 0h15m, for the tank to fall to 4 bar
     cedar took 0h02m, from 0h00m to 0h02m, and never waited
     elm took 0h02m, from 0h00m to 0h02m, and never waited
@@ -312,7 +317,8 @@ test "boil-offs pass a waiting vent, and a busy tank can cost a resume" with sce
       boil-off: 0h02m from 0h10m, for the tank to fall to 3 bar
     elm took 0h42m, from 0h04m to 0h46m, and waited for 0h39m of that
       warm-up: 0h01m from 0h04m, for north to restart
-      boil-off: 0h09m from 0h05m, for cedar to finish its vent
+      boil-off: 0h07m from 0h05m, for its turn after cedar
+      boil-off: 0h02m from 0h12m, for cedar to finish its vent
       warm-up: 0h29m from 0h15m, for room temperature after north tripped
 
     """

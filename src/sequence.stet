@@ -117,7 +117,7 @@ spec fn is_cold(cryostat: Cryostat) -> Bool {
 spec fn is_tripped(cryostat: Cryostat) -> Bool { Plant.is_warming(cryostat.name) returned true }
 
 spec fn is_in_line_to_boil_off() -> Bool {
-  last VentLine.join(_, kind, _) returned _ and kind is :boil_off
+  last VentLine.join(_, kind, _, _) returned _ and kind is :boil_off
 }
 
 spec fn is_in_stages() -> Bool {
@@ -299,10 +299,12 @@ fn hold(cryostat: Cryostat, stage: Stage) {
 fn run_vent(cryostat: Cryostat, stage: Stage, vent: Vent) {
   // A cryostat opens only its own vent, and closes only the one that it has just opened.
   claim before Plant.open_vent(name, opened) {
-    opened == vent
-      and not Plant.open_vent called
-      and any VentLine.join(asker, _, _) returned joined {
-        asker == cryostat.name and name == joined.cryostat
+    not Plant.open_vent called
+      and any VentLine.join(asker, _, _, asked) returned joined {
+        asker == cryostat.name
+          and name == joined.cryostat
+          and asked == vent
+          and opened == joined.vent
       }
   }
 
@@ -311,13 +313,13 @@ fn run_vent(cryostat: Cryostat, stage: Stage, vent: Vent) {
   }
 
   // Its place in the line is a stage's, by the current minute.
-  claim before VentLine.join(_, kind, asked_at) {
+  claim before VentLine.join(_, kind, asked_at, _) {
     kind is :stage and last Plant.now returned asked_at and turns.wait_for never called
   }
 
   // Even after a trip, it leaves neither its vent open nor its place in the line taken.
   claim after Plant.open_vent(_, _) returned _ { Plant.close_vent called }
-  claim after VentLine.join(_, _, _) returned joined { VentLine.leave(joined) called }
+  claim after VentLine.join(_, _, _, _) returned joined { VentLine.leave(joined) called }
 
   // Otherwise the vent stays open for its own minutes.
   claim if succeeds { Plant.open_vent called }
@@ -340,10 +342,10 @@ fn run_vent(cryostat: Cryostat, stage: Stage, vent: Vent) {
   claim is_in_stages()
   claim if succeeds { is_cleared(cryostat) }
 
-  place = VentLine.join(cryostat.name, :stage, Plant.now())
+  place = VentLine.join(cryostat.name, :stage, Plant.now(), vent)
   with_cleanup(
     () => VentLine.leave(place),
-    () => open_vent_when_clear(stage.name, place, vent, () => next_minute(cryostat)),
+    () => open_vent_when_clear(stage.name, place, () => next_minute(cryostat)),
   )
   with_cleanup(() => close_vent(cryostat, stage.name), () => wait_minutes(cryostat, vent.minutes))
 }
@@ -353,11 +355,13 @@ fn run_boil_off(cryostat: Cryostat, boil_off: BoilOff) {
   // It opens its own vent once, for all of the gas, and closes it after exactly its minutes.
   claim Plant.open_vent.calls.size == 1 and Plant.close_vent.calls.size == 1
   claim before Plant.open_vent(name, opened) {
-    opened.rise_bar == boil_off.rise_bar
-      and opened.minutes == boil_off.minutes
-      and any VentLine.join(asker, _, _) returned joined {
-        asker == cryostat.name and name == joined.cryostat
-      }
+    any VentLine.join(asker, _, _, asked) returned joined {
+      asker == cryostat.name
+        and asked.rise_bar == boil_off.rise_bar
+        and asked.minutes == boil_off.minutes
+        and name == joined.cryostat
+        and opened == joined.vent
+    }
   }
 
   claim before Plant.close_vent(name) {
@@ -375,31 +379,31 @@ fn run_boil_off(cryostat: Cryostat, boil_off: BoilOff) {
   // It takes one place in the line, as a boil-off of the current minute, and keeps it until it
   // vents.
   claim VentLine.join.calls.size == 1
-  claim before VentLine.join(_, kind, asked_at) {
+  claim before VentLine.join(_, kind, asked_at, _) {
     kind is :boil_off and last Plant.now returned asked_at and turns.wait_for never called
   }
 
   claim before VentLine.leave(_) { Plant.open_vent called }
-  claim after VentLine.join(_, _, _) returned joined { VentLine.leave(joined) called }
+  claim after VentLine.join(_, _, _, _) returned joined { VentLine.leave(joined) called }
 
   // These carry the rules of `run` through a boil-off.
   claim before Plant.open_vent(_, _) { is_in_line_to_boil_off() }
   claim before turns.wait_for(phase) { phase is :stages or (phase is :vents and is_in_stages()) }
   claim is_in_stages()
 
-  place = VentLine.join(cryostat.name, :boil_off, Plant.now())
-  open_vent_when_clear("boil-off", place, boil_off.vent(), () => turns.wait_for(:stages))
+  place = VentLine.join(cryostat.name, :boil_off, Plant.now(), boil_off.vent())
+  open_vent_when_clear("boil-off", place, () => turns.wait_for(:stages))
   VentLine.leave(place)
   wait_through_trips(boil_off.minutes)
   close_vent(cryostat, "boil-off")
 }
 
 // `label` is what the log calls the vent, and `pass_minute` waits for the next minute's stages.
-fn open_vent_when_clear<E>(label: Str, place: Place, vent: Vent, pass_minute: fn() fails E) {
+fn open_vent_when_clear<E>(label: Str, place: Place, pass_minute: fn() fails E) {
   var logged: Obstacle? = none
   loop {
     turns.wait_for(:vents)
-    obstacle = venting.try_open(place, vent) else break
+    obstacle = venting.try_open(place) else break
     if logged != obstacle { note(place.cryostat, :waiting(label, obstacle)) }
     logged = obstacle
 
@@ -407,7 +411,7 @@ fn open_vent_when_clear<E>(label: Str, place: Place, vent: Vent, pass_minute: fn
     pass_minute()
   }
 
-  note(place.cryostat, :vent_opened(label, vent.rise_bar, Plant.gauge().pressure))
+  note(place.cryostat, :vent_opened(label, place.vent.rise_bar, Plant.gauge().pressure))
 }
 
 fn close_vent(cryostat: Cryostat, label: Str) {

@@ -17,7 +17,7 @@ test "each wait lasts until that cryostat's next entry" {
   expect summary_of([
     (0, "b", :began),
     (0, "a", :began),
-    (10, "b", :waiting("precool", :behind("a"))),
+    (10, "b", :waiting("precool", :venting("a"))),
     (12, "south", :tripped),
     (15, "a", :cold),
     (15, "b", :waiting("precool", :tank_above(3))),

@@ -9,7 +9,7 @@ part of plant
 import ./venting { Place }
 
 // What a task can do to the tank. Simulator's own claim covers its other commands.
-type TankStep = try_open(Place, Vent) | close(cryostat: Text) | pass_minute
+type TankStep = try_open(Place) | close(cryostat: Text) | pass_minute
 
 // The real Simulator, as a task sees it between two waits.
 type Undisturbed { simulator: Simulator }
@@ -32,7 +32,7 @@ fn gauge_after(lab: Lab, trips: [Trip], steps: [TankStep]) -> Gauge {
     invariant plant.simulator.tank.is_safe_under(lab.tank.limit_bar)
 
     match step {
-      :try_open(place, vent) => plant.try_open(place, vent)
+      :try_open(place) => plant.try_open(place)
       :close(cryostat) => plant.simulator.close_vent(cryostat)
       :pass_minute => plant.simulator.advance()
     }
@@ -41,10 +41,10 @@ fn gauge_after(lab: Lab, trips: [Trip], steps: [TankStep]) -> Gauge {
   plant.simulator.gauge()
 }
 
-fn Undisturbed.try_open(edit self, place: Place, vent: Vent) {
+fn Undisturbed.try_open(edit self, place: Place) {
   claim every limit: Bar {
     if (old @simulator.tank).is_safe_under(limit) { @simulator.tank.is_safe_under(limit) }
   }
 
-  with Plant = edit self { _ = venting.try_open(place, vent) }
+  with Plant = edit self { _ = venting.try_open(place) }
 }

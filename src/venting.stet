@@ -19,7 +19,16 @@ pub type Line { ranks: Map<Text, Int>, places: List<Place> = [] }
 // A boil-off goes ahead of every stage's vent in the line.
 pub type VentKind = boil_off | stage
 
-pub type Place { pub readonly cryostat: Text, kind: VentKind, asked_at: Minutes, rank: Int }
+pub type Place {
+  pub readonly cryostat: Text,
+  pub readonly vent: Vent,
+  kind: VentKind,
+  asked_at: Minutes,
+  rank: Int,
+}
+
+// The cryostat that's just ahead of a place, and the vent that it has asked for.
+pub type Ahead { cryostat: Text, vent: Vent, is_first: Bool }
 
 spec fn Place.is_ahead_of(self, other: Place) -> Bool {
   if @kind != other.kind { return @kind is :boil_off }
@@ -30,14 +39,14 @@ pub fn Line.new(take ranks: Map<Text, Int>) -> Line { Line { ranks } }
 
 // Opens the vent of a cryostat that's in the line, or returns what it has to wait for. Neither of
 // the ports that it may use can wait, so its reading of the gauge isn't stale.
-pub fn try_open(place: Place, vent: Vent) -> Obstacle? uses VentLine, Plant {
+pub fn try_open(place: Place) -> Obstacle? uses VentLine, Plant {
   claim before Plant.open_vent(_, opened) {
     last Plant.gauge returned gauge and is_safe_to_open(opened, gauge)
   }
 
   claim never uses tasks
   claim never uses Plant except [Plant.gauge, Plant.open_vent]
-  claim before Plant.open_vent(name, opened) { name == place.cryostat and opened == vent }
+  claim before Plant.open_vent(name, opened) { name == place.cryostat and opened == place.vent }
   claim Plant.open_vent.calls.size == if result is none { 1 } else { 0 }
 
   // Nobody passes in the line.
@@ -45,18 +54,25 @@ pub fn try_open(place: Place, vent: Vent) -> Obstacle? uses VentLine, Plant {
 
   // The first in line is never held back without cause.
   claim after VentLine.ahead_of(_) returned none {
-    any Plant.gauge returned gauge { (result is none) == is_safe_to_open(vent, gauge) }
+    any Plant.gauge returned gauge { (result is none) == is_safe_to_open(place.vent, gauge) }
   }
 
-  if VentLine.ahead_of(place) is some(other) { return :behind(other) }
+  if VentLine.ahead_of(place) is some(ahead) { return ahead.obstacle() }
 
   // The line is only for fairness. Safety rests on the tank's own sensors, and on no other task
   // running between reading them and opening the vent.
   atomic Plant {
-    obstacle = obstacle_to(vent, Plant.gauge())
-    if obstacle is none { Plant.open_vent(place.cryostat, vent) }
+    obstacle = obstacle_to(place.vent, Plant.gauge())
+    if obstacle is none { Plant.open_vent(place.cryostat, place.vent) }
     obstacle
   }
+}
+
+// If nothing holds back the first in line, its vent opens in this phase, and its task just hasn't
+// run yet. Counting that vent as open gives the same answer whichever task runs first.
+fn Ahead.obstacle(take self) -> Obstacle {
+  is_opening = @is_first and obstacle_to(@vent, Plant.gauge()) is none
+  if is_opening { :venting(@cryostat) } else { :behind(@cryostat) }
 }
 
 spec fn is_safe_to_open(vent: Vent, gauge: Gauge) -> Bool {
@@ -65,18 +81,19 @@ spec fn is_safe_to_open(vent: Vent, gauge: Gauge) -> Bool {
 
 // All of the gas has to fit now. Nothing is counted on being recovered while the vent is open.
 fn obstacle_to(vent: Vent, gauge: Gauge) -> Obstacle? {
-  if gauge.open_vents.first() is some(other) { return :behind(other) }
+  if gauge.open_vents.first() is some(other) { return :venting(other) }
   highest_start = gauge.limit - vent.rise_bar
   if gauge.pressure > highest_start { :tank_above(highest_start) } else { none }
 }
 
-fn Line.join(edit self, cryostat: Str, kind: VentKind, asked_at: Minutes) -> Place {
+fn Line.join(edit self, cryostat: Str, kind: VentKind, asked_at: Minutes, vent: Vent) -> Place {
   claim result.cryostat == cryostat and result.kind == kind and result.asked_at == asked_at
+  claim result.vent == vent
   claim @ranks.get(cryostat) == result.rank
   claim is_permutation(@places, old @places + [result])
 
   rank = @ranks.get(cryostat) else panic("the cryostat is one of the lab's")
-  place = Place { cryostat, kind, asked_at, rank }
+  place = Place { cryostat, vent, kind, asked_at, rank }
   @places.insert(@count_ahead(place), place)
   place
 }
@@ -89,10 +106,12 @@ fn Line.leave(edit self, place: Place) {
 
 // The cryostat that's just ahead. Naming the first in line would have every waiting cryostat log a
 // new wait for each vent.
-fn Line.ahead_of(self, place: Place) -> Text? {
+fn Line.ahead_of(self, place: Place) -> Ahead? {
   claim (result is none) == every other in @places { not other.is_ahead_of(place) }
 
-  @places.get(@count_ahead(place) - 1)?.cryostat
+  count = @count_ahead(place)
+  other = try @places.get(count - 1)
+  Ahead { cryostat: other.cryostat, vent: other.vent, is_first: count == 1 }
 }
 
 fn Line.count_ahead(self, place: Place) -> Size {
