@@ -116,6 +116,9 @@ together, and that the log reports what they did, is [only tested](#whats-only-t
   declared order is only tested.
 - Only the first in line may vent, and it's only refused for an open vent or a lack of room. That it
   asks again every minute, and so waits no longer than it has to, is only tested.
+- A cryostat waits for another's vent only if that's open, or that one is first in line and free to
+  vent. It waits for its turn only after the one just ahead, and only if that one isn't free to. That
+  one which is free does vent in that same minute is only tested.
 
 **Stages**
 - A cryostat starts at its `start_kelvin`, and its sensor reads its true temperature.
@@ -160,6 +163,8 @@ Besides the gaps named above:
 - The summary, word for word against a plain model: each cooldown's times, and each wait's stage,
   start, length and reason. That also covers how fast the simulator cools, warms and recovers gas,
   the minute in which a cryostat resumes or asks to boil off, and who it names in the line.
+- That in every minute of the log, a vent that's waited for is open, and a cryostat that another waits
+  its turn after is waiting too.
 - That the log has each step, rightly worded. A run of 112 cryostats through the built program also
   checks that the summary agrees with the log, that no stage is wrongly skipped, and that each
   boil-off is vented once and in full.

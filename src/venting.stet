@@ -57,6 +57,19 @@ pub fn try_open(place: Place) -> Obstacle? uses VentLine, Plant {
     any Plant.gauge returned gauge { (result is none) == is_safe_to_open(place.vent, gauge) }
   }
 
+  // It only waits for a vent that's open or about to be, and for its turn after one that's held
+  // back.
+  claim if result is :venting(other) {
+    (any Plant.gauge returned gauge { gauge.open_vents.has(other) })
+      or (last VentLine.ahead_of returned some(ahead)
+        and ahead.cryostat == other
+        and may_open(ahead))
+  }
+
+  claim if result is :behind(other) {
+    last VentLine.ahead_of returned some(ahead) and ahead.cryostat == other and not may_open(ahead)
+  }
+
   if VentLine.ahead_of(place) is some(ahead) { return ahead.obstacle() }
 
   // The line is only for fairness. Safety rests on the tank's own sensors, and on no other task
@@ -73,6 +86,10 @@ pub fn try_open(place: Place) -> Obstacle? uses VentLine, Plant {
 fn Ahead.obstacle(take self) -> Obstacle {
   is_opening = @is_first and obstacle_to(@vent, Plant.gauge()) is none
   if is_opening { :venting(@cryostat) } else { :behind(@cryostat) }
+}
+
+spec fn may_open(ahead: Ahead) -> Bool {
+  ahead.is_first and any Plant.gauge returned gauge { is_safe_to_open(ahead.vent, gauge) }
 }
 
 spec fn is_safe_to_open(vent: Vent, gauge: Gauge) -> Bool {
@@ -108,6 +125,13 @@ fn Line.leave(edit self, place: Place) {
 // new wait for each vent.
 fn Line.ahead_of(self, place: Place) -> Ahead? {
   claim (result is none) == every other in @places { not other.is_ahead_of(place) }
+  claim if result is some(ahead) {
+    any at, other in @places {
+      other.is_ahead_of(place)
+        and ahead == Ahead { cryostat: other.cryostat, vent: other.vent, is_first: at == 0 }
+        and every later in @places[at + 1..] { not later.is_ahead_of(place) }
+    }
+  }
 
   count = @count_ahead(place)
   other = try @places.get(count - 1)
