@@ -1,7 +1,12 @@
 // Whole runs that refer to equipment by another spelling of its name.
+import json
+import shlex
 import server/scenarios { CommandResult, run_command }
+import ./drawn { Drawn }
+import ./lab { Lab }
 import ./main
 import ./recovery { expect_output }
+import ./units { show_time }
 
 test "a cryostat is found by any spelling, cooled once, and logged as declared" with scenarios {
   described = `
@@ -110,4 +115,98 @@ test "a stopped compressor can't be tripped under another spelling" with scenari
 test "a name that a reader can tell apart, or can't see, isn't found" with scenarios {
   name = each("Alder", "al der", "alder\u{2800}", "", "\u{200b}")
   expect_refusal("'{name}'", "there's no cryostat named {name}")
+}
+
+// One of the ways to type a name such as "north é", which all look the same.
+data Spelling { before: Margin, gap: Gap, accent: Accent, after: Margin }
+
+table Margin | typed: Str {
+  nothing    | ""
+  space      | " "
+  zero_width | "\u{200b}"
+  mixed      | "\u{2060}\u{3000}\u{feff}"
+}
+
+table Gap     | typed: Str {
+  space       | " "
+  two_spaces  | "  "
+  no_break    | "\u{a0}"
+  soft_hyphen | " \u{ad} "
+}
+
+table Accent | typed: Str {
+  composed   | "\u{e9}"
+  separate   | "e\u{301}"
+  held_apart | "e\u{200d}\u{301}"
+}
+
+fn Spelling.spell(self, word: Str) -> Text {
+  "{@before.typed}{word}{@gap.typed}{@accent.typed}{@after.typed}"
+}
+
+// Successive references take these in turn.
+type References = List<Spelling> where 1 <= it.size <= 8
+
+fn References.spell(self, index: Int, word: Str) -> Text { self[index % @size].spell(word) }
+
+fn spelled_lab(drawn: Drawn, declared: Spelling, references: References) -> Lab {
+  var described = drawn.lab()
+  for edit compressor in described.compressors { compressor.name = declared.spell(compressor.name) }
+  for index, edit cryostat in described.cryostats {
+    cryostat.name = declared.spell(cryostat.name)
+    cryostat.compressor = references.spell(index, cryostat.compressor)
+  }
+
+  described
+}
+
+// With `repeats_trips`, each trip is asked for twice.
+fn spelled_arguments(drawn: Drawn, references: References, repeats_trips: Bool) -> Text {
+  var arguments = List<Text>()
+  for name in drawn.started() { arguments.push(references.spell(arguments.size, name)) }
+  for trip in drawn.planned_trips() {
+    for _ in 0..(if repeats_trips { 2 } else { 1 }) {
+      arguments.push("--trip={references.spell(arguments.size, trip.compressor)}@{trip.minute}m")
+    }
+  }
+
+  shlex.join(arguments)
+}
+
+test "respelling the references to names changes nothing that a run prints" (
+  drawn: Drawn,
+  declared: Spelling,
+  references: References,
+) with scenarios {
+  exact_lab = json.encode(spelled_lab(drawn, declared, [declared]))
+  respelled_lab = json.encode(spelled_lab(drawn, declared, references))
+  files: [(Str, [u8])] = [("exact.json", exact_lab), ("respelled.json", respelled_lab)]
+  scenarios.run(main.main, autostart: false, files: files, () => {
+    exact = run_command("exact.json {spelled_arguments(drawn, [declared], false)}")
+    arguments = spelled_arguments(drawn, references, false)
+    respelled = run_command("respelled.json {arguments}")
+    expect respelled.exit_code == 0 and respelled == exact
+
+    if drawn.started().first() is some(name) {
+      expect run_command("respelled.json {arguments} '{declared.spell(name)}'") == exact
+    }
+
+    // Each trip warms all that its compressor feeds, in order and under their declared names.
+    for trip in drawn.planned_trips() {
+      command =
+        "{show_time(trip.minute)}  {declared.spell(trip.compressor)}  warm-up command sent to "
+      warmed = respelled.stdout.lines()
+        .filter_map(line => line.cut_text(command).1.map(name => Text(name)))
+      expect warmed
+        == drawn.lab().cryostats
+          .filter(cryostat => cryostat.compressor == trip.compressor)
+          .map(cryostat => declared.spell(cryostat.name))
+    }
+
+    if not drawn.trips.is_empty() {
+      refused = run_command("respelled.json {spelled_arguments(drawn, references, true)}")
+      expect refused.exit_code == 2 and refused.stderr.contains("is still stopped")
+      expect refused == run_command("exact.json {spelled_arguments(drawn, [declared], true)}")
+    }
+  })
 }
