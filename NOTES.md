@@ -10,7 +10,7 @@
 1. No two cryostats vent at the same time.
 2. A vent never starts if it would push the tank's pressure over its limit.
 3. When a compressor trips, each cryostat that it feeds gets its warm-up command, in the declared
-   order, before the compressor restarts.
+   order, before the compressor restarts, however the compressor's name is spelled.
 4. A cryostat isn't given its next set-point until its sensor has confirmed reaching the last one.
    The owner has agreed that this is what SPEC.md's rule on set-points means.
 5. Nobody waits forever: every cooldown that's started ends cold.
@@ -25,6 +25,7 @@
 12. Starting cold skips no stage, hold or vent.
 13. A cryostat is said to wait for another to finish its vent only in minutes when that vent is open,
     and for its turn after another only in minutes when that one is waiting too.
+14. Respelling a reference to a name changes nothing in a run's log or summary.
 
 ## Other rules
 - Boil-offs go ahead of every stage's vent that's still waiting, but never interrupt an open vent.
@@ -72,7 +73,5 @@
   limit, if a `resume_kelvin` or a boil-off's `kelvin` isn't above 0 and below 295, if two pieces of
   equipment share a name, or if a field is unknown.
 - Stages may have any names, repeated or not. One called `warm-up` or `boil-off` is an ordinary stage.
-- Two pieces of equipment share a name if theirs differ only in the kind or number of spaces between
-  words, spaces at either end, invisible characters or how an accent is encoded. Case tells them
-  apart, and so does a look-alike letter from another alphabet. Wherever a name is referred to, it has
-  to be spelled exactly as it was declared.
+- On the command line, a tab or a line break in a name counts as a space, and a mark that changes the
+  direction of text as invisible. The lab's file refuses them in any name, even a `compressor`.

@@ -41,6 +41,17 @@ three decimal places, and minutes are whole. Fields in brackets are optional.
 A stage cools to its set-point, holds it, and then vents. It can't be warmer than the stage before
 it. NOTES.md has the finer rules.
 
+## Names
+Spellings count as one name if they differ only in the kind or number of spaces between words, spaces
+at either end, invisible characters or how an accent is encoded. Case tells names apart, so `Alder`
+isn't `alder`, and so does a look-alike letter from another alphabet. Only the characters that Unicode
+marks as ignorable count as invisible, so a blank Braille pattern (U+2800) still tells names apart.
+- No two pieces of equipment may share a name.
+- Any spelling of a name will do for a cryostat on the command line, a compressor in `--trip`, and a
+  cryostat's `compressor`. The log and the summary always print the declared one.
+- A cryostat that's named twice is cooled once, and a trip of a stopped compressor is refused, however
+  they're spelled.
+
 ## Starting cold
 `start_kelvin` is what a cryostat's sensor reads at 0h00m. It must be above 0 and at most 295 K, which
 is room temperature. With `"start_kelvin": 80`, the example's alder takes 3h03m, and nobody waits.

@@ -57,13 +57,15 @@ Lab is Json
 // Something that the technician has to mend, in the lab's file or on the command line.
 pub data Mistake { message: Text }
 
+// Each cryostat's `compressor` comes back in its declared spelling.
 pub fn read(source: [u8]) -> Lab {
   claim if succeeds {
     every cryostat in result.cryostats { result.can_cool(cryostat) }
   }
 
-  lab = json.decode_strict<Lab>(source) catch e { fail Mistake { message: "{e}" } }
+  var lab = json.decode_strict<Lab>(source) catch e { fail Mistake { message: "{e}" } }
   lab.check_names()
+  lab.respell_compressors()
   for cryostat in lab.cryostats { lab.check_cryostat(cryostat) }
   lab
 }
@@ -83,13 +85,39 @@ pub fn Lab.ranks(self) -> Map<Text, Int> {
 
 // The named cryostats in their declared order, or all of them if there are no names.
 pub fn Lab.select(self, names: [Text]) -> List<Cryostat> {
+  if names.is_empty() { return @cryostats }
+
+  spellings = Spellings.new(@cryostats.map(cryostat => cryostat.name))
+  var selected = Set<Text>()
   for name in names {
-    if not @cryostats.any(cryostat => cryostat.name == name) {
-      fail Mistake { message: "there's no cryostat named {name}" }
-    }
+    declared = spellings.declared(name)
+      else fail Mistake { message: "there's no cryostat named {name}" }
+    selected.add(declared)
   }
 
-  @cryostats.filter(cryostat => names.is_empty() or names.has(cryostat.name))
+  @cryostats.filter(cryostat => selected.has(cryostat.name))
+}
+
+// Finds how a name was declared. Each reference goes through this as it's read, so the rest of the
+// program only meets declared spellings, and can compare them with `==`.
+pub type Spellings { by_appearance: Map<Text, Name> }
+
+fn Spellings.new(names: [Name]) -> Spellings {
+  Spellings { by_appearance: Map.of(names, name => (appearance(name), name)) }
+}
+
+pub fn Spellings.declared(self, typed: Str) -> Name? { @by_appearance.get(appearance(typed)) }
+
+pub fn Lab.compressor_spellings(self) -> Spellings {
+  Spellings.new(@compressors.map(compressor => compressor.name))
+}
+
+// A name that's no compressor's is left for `check_cryostat` to refuse.
+fn Lab.respell_compressors(edit self) {
+  spellings = @compressor_spellings()
+  for edit cryostat in @cryostats {
+    if spellings.declared(cryostat.compressor) is some(name) { cryostat.compressor = name }
+  }
 }
 
 fn is_name(text: Str) -> Bool {

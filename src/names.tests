@@ -8,6 +8,8 @@ import ./main
 import ./recovery { expect_output }
 import ./units { show_time }
 
+const example: Str = embed "../examples/lab.json"
+
 test "a cryostat is found by any spelling, cooled once, and logged as declared" with scenarios {
   described = `
     { "tank": { "limit_bar": 10, "start_bar": 0, "recovery_bar_per_minute": 0.5 },
@@ -109,6 +111,20 @@ test "a stopped compressor can't be tripped under another spelling" with scenari
   expect_refusal(
     "--trip north@0h01m --trip 'north @0h03m'",
     "--trip: at 0h03m, north is still stopped from its trip at 0h01m",
+  )
+}
+
+test "a tab, a line break or a direction mark is ignored only on the command line" with scenarios {
+  (typed, escaped) = each(("\t", `\t`), ("\r", `\r`), ("\u{200e}", `\u200e`))
+  in_file = example.replace(`"compressor": "south"`, `"compressor": "south` + escaped + `"`)
+  scenarios.run(
+    main.main,
+    autostart: false,
+    files: [("lab.json", example), ("odd.json", in_file)],
+    () => {
+      expect run_command("lab.json 'alder{typed}'") == run_command("lab.json alder")
+      expect run_command("odd.json").stderr.contains("must be one line of text")
+    },
   )
 }
 

@@ -4,11 +4,13 @@ import ./lab { Lab, Mistake }
 import ./plant { Trip }
 import ./units { Minutes, show_time }
 
-// Returns them in order of time.
+// Returns them in order of time, each with its compressor's declared spelling.
 pub fn read(arguments: [Text], lab: Lab) -> List<Trip> {
-  trips = arguments.map(argument => parse(argument)).sorted_by(trip => trip.minute)
+  spellings = lab.compressor_spellings()
+  var trips = arguments.map(argument => parse(argument)).sorted_by(trip => trip.minute)
   var latest = Map<Text, Minutes>()
-  for trip in trips {
+  for edit trip in trips {
+    if spellings.declared(trip.compressor) is some(name) { trip.compressor = name }
     compressor = lab.compressors.first_where(known => known.name == trip.compressor)
       else fail Mistake { message: "--trip: there's no compressor named {trip.compressor}" }
 
