@@ -158,6 +158,8 @@ together, and that the log reports what they did, is [only tested](#whats-only-t
 **The lab**
 - In a lab that's accepted, each cryostat has a compressor, no stage is warmer than the one before,
   and every vent and boil-off fits in the empty tank. That whole lab is the one that's run.
+- However a cryostat spells its `compressor`, it's given the declared name that counts as the same, which
+  is the one that a trip goes by. Which spellings count as the same is only tested.
 
 ## What's only tested
 Besides the gaps named above:
@@ -180,6 +182,7 @@ Besides the gaps named above:
   checks that the summary agrees with the log, that no stage is wrongly skipped, and that each
   boil-off is vented once and in full.
 - Reading the command line, including which cryostats it starts.
+- That respelling a name on the command line or in a `compressor` changes nothing that a run prints.
 - The rest of reading the lab, including that no two pieces of equipment have names that look the same.
 
 ## What's checked at run time

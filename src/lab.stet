@@ -114,6 +114,21 @@ pub fn Lab.compressor_spellings(self) -> Spellings {
 
 // A name that's no compressor's is left for `check_cryostat` to refuse.
 fn Lab.respell_compressors(edit self) {
+  // Each cryostat gets the exact name of the compressor that its own looks like, and nothing else
+  // changes.
+  claim self == Lab { ..old self, cryostats: @cryostats }
+    and @cryostats.size == (old @cryostats).size
+  claim every at, cryostat in @cryostats {
+    was = (old @cryostats)[at]
+    cryostat == Cryostat { ..was, compressor: cryostat.compressor }
+      and appearance(cryostat.compressor) == appearance(was.compressor)
+      and if any compressor in @compressors {
+        appearance(compressor.name) == appearance(was.compressor)
+      } {
+        any compressor in @compressors { compressor.name == cryostat.compressor }
+      }
+  }
+
   spellings = @compressor_spellings()
   for edit cryostat in @cryostats {
     if spellings.declared(cryostat.compressor) is some(name) { cryostat.compressor = name }
