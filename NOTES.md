@@ -1,10 +1,7 @@
 # Notes
 
 ## Open questions
-- Should the summary mention a cryostat that wasn't started, if it has to wait to boil off? One that
-  starts cold can now owe a boil-off after a trip. Rule 10 has it vented, and it's in the log. The
-  summary lists cooldowns, and that cryostat has none, so for now it's left out, and rule 6 is
-  read as being about each cooldown's waits.
+None.
 
 ## Rules that must always hold
 1. No two cryostats vent at the same time.
@@ -14,7 +11,8 @@
 4. A cryostat isn't given its next set-point until its sensor has confirmed reaching the last one.
    The owner has agreed that this is what SPEC.md's rule on set-points means.
 5. Nobody waits forever: every cooldown that's started ends cold.
-6. The summary's times and waits are the ones in the log.
+6. The summary has each cooldown's times and waits, and they're the ones in the log. A cryostat that
+   wasn't started has no cooldown, so it's only in the log.
 7. After its warm-up command, a cryostat gets no set-point and opens no vent but a boil-off's until
    its compressor has restarted, and it's either at room temperature or reads its `resume_kelvin` or
    colder. So it never gets a set-point while its compressor is stopped.
