@@ -130,8 +130,8 @@ together, and that the log reports what they did, is [only tested](#whats-only-t
 - Only the first in line may vent, and it's only refused for an open vent or a lack of room. That it
   asks again every minute, and so waits no longer than it has to, is only tested.
 - A cryostat waits for another's vent only if that's open, or that one is first in line and free to
-  vent. It waits for its turn only after the one just ahead, and only if that one isn't free to. That
-  one which is free does vent in that same minute is only tested.
+  vent. It waits for its turn only after the one just ahead, and only if that one isn't free to. That a
+  cryostat that's free to vent does so in that same minute is only tested.
 
 **Stages**
 - A cryostat starts at its `start_kelvin`, and its sensor reads its true temperature.
@@ -160,8 +160,9 @@ together, and that the log reports what they did, is [only tested](#whats-only-t
 **The lab**
 - In a lab that's accepted, each cryostat has a compressor, no stage is warmer than the one before,
   and every vent and boil-off fits in the empty tank. That whole lab is the one that's run.
-- However a cryostat spells its `compressor`, it's given the declared name that counts as the same, which
-  is the one that a trip goes by. Which spellings count as the same is only tested.
+- Looking up a cryostat's `compressor` finds the declared name that counts as the same, if there is
+  one, and changes nothing else in the lab. Which spellings count as the same, and that a lab which
+  uses them is accepted, is only tested.
 
 ## What's only tested
 Besides the gaps named above:
