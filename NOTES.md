@@ -26,50 +26,39 @@ None.
 14. Respelling a reference to a name changes nothing in a run's log or summary.
 
 ## Other rules
-- Boil-offs go ahead of every stage's vent that's still waiting, but never interrupt an open vent.
-  Within each kind, vents go in the order that they were asked for, and in the declared order within
-  one minute. A small vent never passes a large one because that's waiting for room.
-- A cryostat in the line names the one just ahead of it. The first in line names the one that's
-  venting, if there is one.
-- A change of reason is a new wait, with its own line in the log and the summary. If the named
-  cryostat's vent opens in the minute when the wait begins, there's only the wait for that vent.
-- A minute's lines about waiting for the tank and opening vents stay together in the declared order,
-  so a wait for a vent can come just above that vent's opening.
-- A vent's whole rise has to fit when it opens, with no credit for what's recovered while it's open.
-  Reaching the limit exactly is allowed.
-- A trip warms every cryostat on that compressor, including those that are cold or weren't started.
-  Each warms at its own rate. One whose cooldown had ended gets a second, timed from the trip.
-- A cryostat that wasn't started stays at its `start_kelvin` until a trip, and then warms to 295 K. It
-  never resumes or starts over. It vents its boil-off like any other, and logs nothing else.
-- A trip comes before anything else in its minute. It closes its dependents' stage vents at once, and
-  those that were waiting lose their places in the line for the tank. One that asks again in that
-  minute gets a new wait. A boil-off keeps its open vent or its place.
-- A warm-up command replaces the set-point that a cryostat had, whether or not that was confirmed.
-- A tripped cryostat resumes in the first minute when its compressor is running and it owes no
-  boil-off, if it then reads its `resume_kelvin` or colder. Otherwise it starts over at 295 K.
-- Resuming keeps each finished stage whose set-point the sensor still confirms. The others count as
-  unfinished from then on, and are run in order and in full. Starting over keeps none.
-- A stage is finished once its set-point is confirmed and its hold and vent are over. One that would
-  have finished in the trip's minute isn't.
-- A cryostat that keeps every stage is cold at once. It's sent its last set-point again, so that it
-  stays at its reading and doesn't go on warming, and the log has no line for that.
-- While a tripped cryostat reads its `resume_kelvin` or colder, it waits for the restart. Otherwise it
-  waits for room temperature, and then for the restart.
-- A cryostat owes a boil-off each time its sensor goes from the boil-off's `kelvin` or colder to
-  warmer, and joins the line in that minute, even if its compressor is stopped. It keeps warming until
-  the vent has closed, and may resume or start over in that same minute.
-- A boil-off's first line in the log ends the warm-up wait, and no new reason for that wait is logged
-  in its minute. If the cryostat must still wait once the vent has closed, a new wait begins.
-- A compressor restarts `restart_minutes` after its trip, without waiting for its dependents to warm.
-- A trip that's asked for while its compressor is stopped, or in the minute of its restart, is refused.
-- The run goes on until the last trip has been handled, even if every cryostat is cold before it, and
-  until each boil-off that a trip leads to has been vented. There's no longest run.
-- A sensor confirms a set-point when it reads that or colder. The simulated sensors have no noise.
-- A first stage may be warmer than `start_kelvin`, up to 295 K.
-- A temperature may be written in quotes, as in `"80"`, with the same limits.
-- A lab is refused if a vent or a boil-off wouldn't fit in the empty tank, if the tank starts over its
-  limit, if a `resume_kelvin` or a boil-off's `kelvin` isn't above 0 and below 295, if two pieces of
-  equipment share a name, or if a field is unknown.
-- Stages may have any names, repeated or not. One called `warm-up` or `boil-off` is an ordinary stage.
-- On the command line, a tab or a line break in a name counts as a space, and a mark that changes the
-  direction of text as invisible. The lab's file refuses them in any name, even a `compressor`.
+- **The line for the tank.** Among boil-offs, and among stages' vents, whoever asked first goes first,
+  and ties go in the declared order. Neither interrupts an open vent, and a small vent never passes a
+  large one because that's waiting for room.
+- **Room in the tank.** A vent's whole rise has to fit when it opens, with no credit for what's
+  recovered while it's open. Reaching the limit exactly is allowed.
+- **Reasons for waiting.** The first in line names the cryostat that's venting, if there is one. A
+  change of reason is a new wait, with its own line in the log and the summary. If the named vent opens
+  in the minute when the wait begins, there's only the wait for that vent. A minute's lines about
+  waiting for the tank and opening vents stay together in the declared order, so a wait for a vent can
+  come just above that vent's opening.
+- **A trip** comes before anything else in its minute, so a stage that would have finished in that
+  minute is unfinished. Each warm-up command replaces the cryostat's set-point, confirmed or not. A
+  stage's vent closes at once, or loses its place in the line, and asking again in that minute is a new
+  wait. A boil-off keeps its open vent or its place.
+- **A restart** doesn't wait for the compressor's cryostats to warm. A trip that's asked for in the
+  minute of the restart is refused, as if the compressor were still stopped.
+- **A warm-up** ends in the first minute when the cryostat owes no boil-off and rule 7 lets it cool,
+  which may be the minute when its boil-off closes. Until then it waits for the restart while it reads
+  its `resume_kelvin` or colder, or 295 K, and otherwise for room temperature.
+- **Kept stages.** A stage is finished once its set-point is confirmed and its hold and vent are over.
+  One that isn't kept after a trip stays unfinished until it's run again. A cryostat that keeps every
+  stage is cold at once. It's sent its last set-point again, so that it stops warming and stays at its
+  reading, and the log has no line for that.
+- **A boil-off** joins the line in the minute when the sensor goes from its `kelvin` or colder to
+  warmer, even if the compressor is stopped. Its first line in the log ends the warm-up wait, and no new
+  reason for that wait is logged in its minute. Any wait after the vent has closed is a new one.
+- **The end of a run.** It goes on until the last trip has been handled and each boil-off that a trip
+  leads to has been vented, even if every cryostat is cold before then. There's no longest run.
+- **Sensors** confirm a set-point when they read that or colder. The simulated ones have no noise.
+- **The lab's file** is refused if a vent or a boil-off wouldn't fit in the empty tank, if the tank
+  starts over its limit, if a first stage is above 295 K, or if a field is unknown. A temperature may be
+  written in quotes, as in `"80"`, with the same limits.
+- **Stages' names** may be repeated. A stage that's called `warm-up` or `boil-off` is an ordinary one.
+- **Names on the command line** may have a tab or a line break, which counts as a space, or a mark that
+  changes the direction of text, which counts as invisible. The lab's file refuses those in any name,
+  even a `compressor`.

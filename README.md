@@ -61,11 +61,14 @@ is room temperature. With `"start_kelvin": 80`, the example's alder takes 3h03m,
 - The command line still chooses which cryostats are cooled. One that's left out stays at its
   `start_kelvin` until a trip warms it. It never resumes, whatever its `resume_kelvin`, and warms all
   the way to 295 K. If it then owes a boil-off, it vents that like any other, which can make the
-  others wait. It's in the log, but has no cooldown in the summary.
+  others wait. It logs nothing else, and has no cooldown in the summary.
 
 ## After a trip
-Cryostats get their warm-up commands in the file's order, warm to 295 K, and start over once the
-compressor is back. Two optional fields change that. Each has a temperature above 0 and below 295 K.
+A trip warms every cryostat on that compressor, even one that's already cold, which then gets a second
+cooldown that's timed from the trip. The cryostats get their warm-up commands in the file's order, warm
+to 295 K at their own rates, and start over from the first stage once the compressor is back.
+
+Two optional fields change that. Each has a temperature above 0 and below 295 K.
 - With `resume_kelvin`, a cryostat that was started and still reads that or colder carries on once the
   compressor is back. It keeps the finished stages that it hasn't warmed above, and runs the others
   in full.
