@@ -1,6 +1,6 @@
 // Whole runs of labs whose cryostats start part-way down.
 import server/scenarios
-import ./recovery { expect_output }
+import ./runs { expect_output }
 
 test "each cryostat cools from its own start_kelvin, or from 295 K" with scenarios {
   described = `

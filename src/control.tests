@@ -1,15 +1,9 @@
 import ./drawn { Drawn }
 import ./lab { BoilOff, Vent }
 import ./plant { Simulator, Trip }
+import ./runs { is_tank_safe, log_of }
 import ./samples { cryostat, lab_of, stage }
 import ./units { Kelvin }
-
-// Starts every cryostat, and returns the log.
-fn log_of(lab: Lab) -> Text {
-  var lines = List<Text>()
-  run(lab, lab.cryostats, entry => lines.push(entry.line(1).trim_start()))
-  lines.join("\n")
-}
 
 const two_cryostats = lab_of([
   cryostat("b", [stage("precool", 100, hold: 2), stage("base", 4)]),
@@ -61,11 +55,6 @@ test "each step is logged with its own stage, and with what the sensors read"
     0h05m  a  base: vent closes, tank at 0.5 bar
     0h05m  a  cold
     """
-}
-
-fn is_tank_safe(lab: Lab) -> Bool {
-  gauge = Plant.gauge()
-  gauge.open_vents.size <= 1 and gauge.pressure <= lab.tank.limit_bar
 }
 
 // a and b ask at the same minute. c asks later, and would fit while b waits for room.
@@ -174,7 +163,7 @@ test "a compressor that restarts at once still warms its dependents first"
 
 test "a dependent that wasn't started is warmed too, and never cooled"
     with Plant = Simulator.new(mid_vent, north_trips([1])) {
-  run(mid_vent, mid_vent.select(["a"]), _ => {})
+  _ = log_of(mid_vent, ["a"])
   expect Plant.warm_up.calls.map(call => call.args.cryostat) == ["c", "a", "b"]
   expect before Plant.cool_to(name, _, _) { name == "a" }
 }
@@ -193,9 +182,7 @@ const precooled = lab_of([
 
 test "a dependent that wasn't started boils off once, even if all else is over by then"
     with Plant = Simulator.new(precooled, north_trips(each([3], [3, 9], [3, 30]))) {
-  var lines = List<Text>()
-  run(precooled, precooled.select(["b"]), entry => lines.push(entry.line(1).trim_start()))
-  expect lines.filter(line => line.contains("  a  ")).join("\n") == """
+  expect log_of(precooled, ["b"]).lines().filter(line => line.contains("  a  ")).join("\n") == """
     0h08m  a  boil-off: vent opens for 2 bar, tank at 0 bar
     0h10m  a  boil-off: vent closes, tank at 0 bar
     """

@@ -1,4 +1,4 @@
-const example: [u8] = embed "../examples/lab.json"
+import ./samples { example }
 
 fn mistake_in(source: [u8]) -> Text {
   _ = read(source) catch e { return e.message }

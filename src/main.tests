@@ -1,35 +1,29 @@
 // These tests run the real main on a simulated machine.
 import json
-import server/scenarios { CommandResult, run_command }
+import server/scenarios { run_command }
 import ./drawn { Drawn }
 import ./model
-
-const example: Str = embed "../examples/lab.json"
-
-fn with_tool(scene: fn()) {
-  scenarios.run(main, autostart: false, files: [("lab.json", example), ("empty.json", `{}`)], scene)
-}
-
-fn refusal(message: Str) -> CommandResult {
-  CommandResult { exit_code: 2, stderr: "cooldown: {message}\n" }
-}
+import ./runs { expect_refusal, with_lab }
+import ./samples { example }
 
 test "only the named cryostats are cooled, or all if none is named" with scenarios {
-  with_tool(() => {
+  with_lab(example, () => {
     expect run_command("lab.json").stdout.count("  cold\n") == 3
 
     log = run_command("lab.json cedar alder cedar").stdout
     expect log.starts_with("  0h00m  alder  cooldown begins\n")
     expect log.count("  cold\n") == 2 and not log.contains("birch")
-
-    expect run_command("lab.json north") == refusal("there's no cryostat named north")
-    expect run_command("lab.json alder oak") == refusal("there's no cryostat named oak")
   })
+}
+
+test "a name that's no cryostat's is refused" with scenarios {
+  (names, unknown) = each(("north", "north"), ("alder oak", "oak"))
+  expect_refusal(example, names, "there's no cryostat named {unknown}")
 }
 
 test "the log's steps line up after the widest name" with scenarios {
   renamed = example.replace("alder", "ash").replace("birch", "björkträd")
-  scenarios.run(main, autostart: false, files: [("lab.json", renamed)], () => {
+  with_lab(renamed, () => {
     log = run_command("lab.json").stdout
     expect log.contains("  0h00m  ash        cooldown begins\n")
     expect log.contains("  0h00m  björkträd  cooldown begins\n")
@@ -37,10 +31,11 @@ test "the log's steps line up after the widest name" with scenarios {
 }
 
 test "a lab that can't be read is refused" with scenarios {
-  with_tool(() => {
-    expect run_command("missing.json") == refusal(`"missing.json": no such file or folder`)
-    expect run_command("empty.json") == refusal(`"tank": is needed`)
-  })
+  expect_refusal(`{}`, "", `"tank": is needed`)
+}
+
+test "a lab that's missing is refused" with scenarios {
+  expect_refusal(example, "", `"missing.json": no such file or folder`, file: "missing.json")
 }
 
 test "a resume_kelvin or a boil-off that can't be used is refused" with scenarios {
@@ -53,32 +48,28 @@ test "a resume_kelvin or a boil-off that can't be used is refused" with scenario
   )
 
   described = example.replace(`"alder",`, `"alder", ` + field + ",")
-  scenarios.run(main, autostart: false, files: [("lab.json", described)], () => {
-    expect run_command("lab.json") == refusal(message)
-  })
+  expect_refusal(described, "", message)
 }
 
 test "a start_kelvin that's out of range is refused" with scenarios {
   described = example.replace(`"alder",`, `"alder", "start_kelvin": ` + each("0,", "295.001,"))
-  scenarios.run(main, autostart: false, files: [("lab.json", described)], () => {
-    expect run_command("lab.json")
-      == refusal(`"cryostats[0].start_kelvin": must be above 0 and at most 295`)
-  })
+  expect_refusal(described, "", `"cryostats[0].start_kelvin": must be above 0 and at most 295`)
 }
 
 test "--trip trips a compressor" with scenarios {
-  with_tool(() => {
+  with_lab(example, () => {
     log = run_command("lab.json --trip south@1h --trip north@90m").stdout
     expect log.contains("  1h00m  south  tripped\n") and log.contains("  1h45m  south  restarted\n")
     expect log.contains("  1h30m  north  tripped\n") and log.contains("  2h00m  north  restarted\n")
-
-    expect run_command("lab.json --trip west@1h")
-      == refusal("--trip: there's no compressor named west")
   })
 }
 
+test "a trip of an unknown compressor is refused" with scenarios {
+  expect_refusal(example, "--trip west@1h", "--trip: there's no compressor named west")
+}
+
 test "the example's summary follows its log" with scenarios {
-  with_tool(() => {
+  with_lab(example, () => {
     outcome = run_command("lab.json")
     expect outcome.exit_code == 0 and outcome.stderr == ""
     expect outcome.stdout.cut_text("  6h44m  cedar  cold\n\n").1 == """
@@ -95,7 +86,7 @@ test "the example's summary follows its log" with scenarios {
 
 test "if the example's alder starts at 80 K, nobody waits" with scenarios {
   precooled = example.replace(`"alder",`, `"alder", "start_kelvin": 80,`)
-  scenarios.run(main, autostart: false, files: [("lab.json", precooled)], () => {
+  with_lab(precooled, () => {
     (_, some(summary)) = run_command("lab.json").stdout.cut_text("\n\n") else panic("it ends")
     expect summary.starts_with("alder took 3h03m, ") and summary.count("never waited\n") == 3
   })
@@ -107,7 +98,7 @@ const readme: Str = embed "../README.md"
 test "README.md shows the example of a recovery, and what it prints" with scenarios {
   shown = readme.replace("\n    ", "\n")
   expect shown.contains(recovery)
-  scenarios.run(main, autostart: false, files: [("lab.json", recovery)], () => {
+  with_lab(recovery, () => {
     printed = run_command("lab.json --trip north@8h").stdout
     (_, some(after_trip)) = printed.cut_text("north  tripped\n") else panic("it trips")
     expect after_trip.contains("resuming at 34.2 K") and shown.contains(after_trip)
@@ -121,7 +112,7 @@ test "any lab, given as a file and a command line, gets the model's summary" (dr
   started = drawn.started()
   options = planned.map(trip => "--trip {trip.compressor}@{trip.minute}m")
   cooled = described.cryostats.filter(one => started.is_empty() or started.has(one.name))
-  scenarios.run(main, autostart: false, files: [("lab.json", json.encode(described))], () => {
+  with_lab(json.encode(described), () => {
     outcome = run_command((["lab.json"] + started + options).join(" "))
     expect outcome.exit_code == 0 and outcome.stderr == ""
     expect outcome.stdout.cut_text("\n\n").1
@@ -130,7 +121,7 @@ test "any lab, given as a file and a command line, gets the model's summary" (dr
 }
 
 test "the lab's file has to be named" with scenarios {
-  with_tool(() => {
+  with_lab(example, () => {
     expect run_command("").exit_code == 2
     expect run_command("--help").stdout.starts_with("usage: cooldown")
   })

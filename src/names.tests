@@ -1,14 +1,12 @@
 // Whole runs that refer to equipment by another spelling of its name.
 import json
 import shlex
-import server/scenarios { CommandResult, run_command }
+import server/scenarios { run_command }
 import ./drawn { Drawn }
 import ./lab { Lab }
-import ./main
-import ./recovery { expect_output }
+import ./runs { expect_output, expect_refusal, with_files }
+import ./samples { example }
 import ./units { show_time }
-
-const example: Str = embed "../examples/lab.json"
 
 test "a cryostat is found by any spelling, cooled once, and logged as declared" with scenarios {
   described = `
@@ -91,24 +89,18 @@ test "a compressor is found by any spelling, in a trip and by its cryostats" wit
   expect_output(described, "--trip 'north  hall@0h01m'", expected)
 }
 
-fn expect_refusal(options: Str, message: Str) {
-  described = `
-    { "tank": { "limit_bar": 10, "start_bar": 0, "recovery_bar_per_minute": 0.5 },
-      "compressors": [{ "name": "north", "restart_minutes": 5 }],
-      "cryostats": [
-        { "name": "alder", "compressor": "north",
-          "stages": [
-            { "name": "precool", "kelvin": 95, "kelvin_per_minute": 100 } ] } ] }
-    `
-
-  scenarios.run(main.main, autostart: false, files: [("lab.json", described)], () => {
-    expect run_command("lab.json {options}")
-      == CommandResult { exit_code: 2, stderr: "cooldown: {message}\n" }
-  })
-}
+const just_alder = `
+  { "tank": { "limit_bar": 10, "start_bar": 0, "recovery_bar_per_minute": 0.5 },
+    "compressors": [{ "name": "north", "restart_minutes": 5 }],
+    "cryostats": [
+      { "name": "alder", "compressor": "north",
+        "stages": [
+          { "name": "precool", "kelvin": 95, "kelvin_per_minute": 100 } ] } ] }
+  `
 
 test "a stopped compressor can't be tripped under another spelling" with scenarios {
   expect_refusal(
+    just_alder,
     "--trip north@0h01m --trip 'north @0h03m'",
     "--trip: at 0h03m, north is still stopped from its trip at 0h01m",
   )
@@ -117,20 +109,15 @@ test "a stopped compressor can't be tripped under another spelling" with scenari
 test "a tab, a line break or a direction mark is ignored only on the command line" with scenarios {
   (typed, escaped) = each(("\t", `\t`), ("\r", `\r`), ("\u{200e}", `\u200e`))
   in_file = example.replace(`"compressor": "south"`, `"compressor": "south` + escaped + `"`)
-  scenarios.run(
-    main.main,
-    autostart: false,
-    files: [("lab.json", example), ("odd.json", in_file)],
-    () => {
-      expect run_command("lab.json 'alder{typed}'") == run_command("lab.json alder")
-      expect run_command("odd.json").stderr.contains("must be one line of text")
-    },
-  )
+  with_files([("lab.json", example), ("odd.json", in_file)], () => {
+    expect run_command("lab.json 'alder{typed}'") == run_command("lab.json alder")
+    expect run_command("odd.json").stderr.contains("must be one line of text")
+  })
 }
 
 test "a name that a reader can tell apart, or can't see, isn't found" with scenarios {
   name = each("Alder", "al der", "alder\u{2800}", "", "\u{200b}")
-  expect_refusal("'{name}'", "there's no cryostat named {name}")
+  expect_refusal(just_alder, "'{name}'", "there's no cryostat named {name}")
 }
 
 // One of the ways to type a name such as "north é", which all look the same.
@@ -196,8 +183,7 @@ test "respelling the references to names changes nothing that a run prints" (
 ) with scenarios {
   exact_lab = json.encode(spelled_lab(drawn, declared, [declared]))
   respelled_lab = json.encode(spelled_lab(drawn, declared, references))
-  files: [(Str, [u8])] = [("exact.json", exact_lab), ("respelled.json", respelled_lab)]
-  scenarios.run(main.main, autostart: false, files: files, () => {
+  with_files([("exact.json", exact_lab), ("respelled.json", respelled_lab)], () => {
     exact = run_command("exact.json {spelled_arguments(drawn, [declared], false)}")
     arguments = spelled_arguments(drawn, references, false)
     respelled = run_command("respelled.json {arguments}")

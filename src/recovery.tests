@@ -1,12 +1,6 @@
 // Whole runs of labs that recover from a trip, each with the output that the owner asked for.
-import server/scenarios { CommandResult, run_command }
-import ./main
-
-pub fn expect_output(described: Str, options: Str, stdout: Str) {
-  scenarios.run(main.main, autostart: false, files: [("lab.json", described)], () => {
-    expect run_command("lab.json {options}") == CommandResult { exit_code: 0, stdout }
-  })
-}
+import server/scenarios
+import ./runs { expect_output }
 
 test "a cryostat resumes with the stages that it still confirms, or starts over" with scenarios {
   described = `

@@ -1,6 +1,8 @@
-// Small labs for the tests, whose cooldowns take only a few minutes.
+// Labs for the tests: README.md's example, and small ones whose cooldowns take only a few minutes.
 import ./lab { Compressor, Cryostat, Lab, Name, PositiveKelvin, Stage, TankRating, Vent }
 import ./units { Minutes }
+
+pub const example: Str = embed "../examples/lab.json"
 
 // Cools by 100 K a minute.
 pub fn stage(name: Name, kelvin: PositiveKelvin, hold: Minutes = 0, vent: Vent? = none) -> Stage {

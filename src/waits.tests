@@ -4,9 +4,8 @@ import ./control
 import ./drawn { Drawn }
 import ./logbook { Entry }
 import ./plant { Plant, Simulator }
-import ./recovery { expect_output }
-
-const example: Str = embed "../examples/lab.json"
+import ./runs { expect_output }
+import ./samples { example }
 
 test "a wait behind a cryostat that never gets to vent is for its turn" with scenarios {
   described = example.replace(
