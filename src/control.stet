@@ -1,26 +1,31 @@
 // Runs the lab, with a task for each compressor and for each cryostat. The caller provides the
 // Plant.
+import ./cryostat/boil_off
+import ./cryostat/sequence
+import ./cryostat/stages
+import ./cryostat/stand_by
+import ./cryostat/vents
+import ./cryostat/warm_up
 import ./lab { Cryostat, Lab }
 import ./logbook { Entry, Inbox, Logbook }
 import ./plant { Plant }
-import ./sequence
 import ./supervisor
 import ./turns { Roster, Turns }
-import ./venting { Line, VentLine }
+import ./vent_line { Line, VentLine }
 
 // Returns once every trip has been handled, with the boil-offs that it leads to, and every cryostat
 // in `started` is cold. `on_entry` gets each step as it happens.
 pub fn run(lab: Lab, started: [Cryostat], on_entry: fn(Entry)) {
   // Each command is only reached through the functions that have the claims about it.
-  claim never uses Plant.open_vent except [venting.try_open]
-  claim never uses venting.try_open except [sequence.run_vent, sequence.run_boil_off]
-  claim never uses Plant.close_vent except [sequence.run_vent, sequence.run_boil_off]
-  claim never uses sequence.run_vent except [sequence.run_stages]
-  claim never uses sequence.run_boil_off except [sequence.finish_warm_up, sequence.stand_by]
-  claim never uses sequence.finish_warm_up except [sequence.cool_down]
-  claim never uses Plant.cool_to except [sequence.run_stages, sequence.keep_cold]
-  claim never uses sequence.run_stages except [sequence.cool_down]
-  claim never uses sequence.keep_cold except [sequence.cool_down]
+  claim never uses Plant.open_vent except [vent_line.try_open]
+  claim never uses vent_line.try_open except [vents.run_vent, boil_off.run_boil_off]
+  claim never uses Plant.close_vent except [vents.run_vent, boil_off.run_boil_off]
+  claim never uses vents.run_vent except [stages.run_stages]
+  claim never uses boil_off.run_boil_off except [warm_up.finish_warm_up, stand_by.run]
+  claim never uses warm_up.finish_warm_up except [sequence.cool_down]
+  claim never uses Plant.cool_to except [stages.run_stages, warm_up.stop_warming]
+  claim never uses stages.run_stages except [sequence.cool_down]
+  claim never uses warm_up.stop_warming except [sequence.cool_down]
   claim never uses sequence.cool_down except [sequence.run]
   claim never uses Plant.warm_up except [supervisor.handle_trip]
   claim never uses Plant.restart except [supervisor.handle_trip]
@@ -45,7 +50,7 @@ pub fn run(lab: Lab, started: [Cryostat], on_entry: fn(Entry)) {
         if started_names.has(cryostat.name) {
           sequence.run(cryostat)
         } else {
-          sequence.stand_by(cryostat)
+          stand_by.run(cryostat)
         }
       },
       () => for entry in Logbook.take_all() { on_entry(entry) },

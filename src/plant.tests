@@ -1,5 +1,5 @@
 import ./samples { cryostat, lab_of, stage }
-import ./venting { Line, VentLine }
+import ./vent_line { Line, VentLine }
 
 const pair = lab_of([cryostat("a", [stage("base", 4)]), cryostat("b", [stage("base", 4)])])
 

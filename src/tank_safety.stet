@@ -6,7 +6,7 @@
 // `control.run` leave no other way to open a vent.
 part of plant
 
-import ./venting { Place }
+import ./vent_line { Place }
 
 // What a task can do to the tank. Simulator's own claim covers its other commands.
 type TankStep = try_open(Place) | close(cryostat: Text) | pass_minute
@@ -46,5 +46,5 @@ fn Undisturbed.try_open(edit self, place: Place) {
     if (old @simulator.tank).is_safe_under(limit) { @simulator.tank.is_safe_under(limit) }
   }
 
-  with Plant = edit self { _ = venting.try_open(place) }
+  with Plant = edit self { _ = vent_line.try_open(place) }
 }

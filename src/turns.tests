@@ -37,7 +37,7 @@ test "phases come in order, however the tasks are scheduled" {
 
 test "a run with nothing to wait for takes no time" { expect follow(each([], [[], []])) == "" }
 
-// The claims in sequence.stet and supervisor.stet rest on this order, which isn't proved.
+// The claims in cryostat/ and supervisor.stet rest on this order, which isn't proved.
 test "each wait ends when its phase next comes round, for any tasks in any order" (plans: Plans) {
   var expected = List<(Int, Int)>()
   for plan in plans {
