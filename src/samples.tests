@@ -1,5 +1,6 @@
 // Labs for the tests: README.md's example, and small ones whose cooldowns take only a few minutes.
 import ./lab { Compressor, Cryostat, Lab, Name, PositiveKelvin, Stage, TankRating, Vent }
+import ./plant { Trip }
 import ./units { Minutes }
 
 pub const example: Str = embed "../examples/lab.json"
@@ -25,3 +26,17 @@ pub fn lab_of(cryostats: List<Cryostat>) -> Lab {
     cryostats,
   }
 }
+
+pub fn north_trips(minutes: [Int]) -> List<Trip> {
+  minutes.map(minute => Trip { compressor: "north", minute })
+}
+
+pub const one_cryostat = lab_of([cryostat("a", [stage("precool", 195), stage("base", 95)])])
+
+// At minute 2, c is venting, a is waiting to, b is cold, and d is behind a on another compressor.
+pub const mid_vent = lab_of([
+  cryostat("c", [stage("base", 195, vent: Vent { rise_bar: 6, minutes: 3 })]),
+  cryostat("a", [stage("base", 195, vent: Vent { rise_bar: 1, minutes: 1 })]),
+  cryostat("d", [stage("base", 195, vent: Vent { rise_bar: 1, minutes: 1 })], "south"),
+  cryostat("b", [stage("base", 195)]),
+])

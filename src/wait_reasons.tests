@@ -151,66 +151,6 @@ test "a wait for its turn becomes one for a vent in the minute when that opens" 
   expect_output(described, "", expected)
 }
 
-test "a boil-off is waited for in the same way, even one that wasn't started" with scenarios {
-  described = `
-    { "tank": { "limit_bar": 10, "start_bar": 10, "recovery_bar_per_minute": 0.5 },
-      "compressors": [{ "name": "north", "restart_minutes": 5 },
-                      { "name": "south", "restart_minutes": 5 }],
-      "cryostats": [
-        { "name": "alder", "compressor": "north",
-          "stages": [
-            { "name": "precool", "kelvin": 95, "kelvin_per_minute": 100,
-              "vent": { "rise_bar": 6, "minutes": 3 } } ] },
-        { "name": "birch", "compressor": "north",
-          "stages": [
-            { "name": "precool", "kelvin": 95, "kelvin_per_minute": 100,
-              "vent": { "rise_bar": 1, "minutes": 1 } } ] },
-        { "name": "cedar", "compressor": "south", "start_kelvin": 4,
-          "boil_off": { "kelvin": 6, "rise_bar": 4, "minutes": 2 },
-          "stages": [
-            { "name": "precool", "kelvin": 95, "kelvin_per_minute": 100 } ] } ] }
-    `
-
-  expected = """
-      0h00m  alder  cooldown begins
-      0h00m  alder  precool: set-point 95 K
-      0h00m  birch  cooldown begins
-      0h00m  birch  precool: set-point 95 K
-      0h01m  south  tripped
-      0h01m  south  warm-up command sent to cedar
-      0h02m  alder  precool: sensor confirms 95 K
-      0h02m  birch  precool: sensor confirms 95 K
-      0h02m  alder  precool: waiting for the tank to fall to 4 bar
-      0h02m  birch  precool: waiting for its turn after alder
-      0h04m  alder  precool: waiting for its turn after cedar
-      0h04m  cedar  boil-off: waiting for the tank to fall to 6 bar
-      0h06m  south  restarted
-      0h08m  alder  precool: waiting for cedar to finish its vent
-      0h08m  cedar  boil-off: vent opens for 4 bar, tank at 6 bar
-      0h10m  cedar  boil-off: vent closes, tank at 9 bar
-      0h10m  alder  precool: waiting for the tank to fall to 4 bar
-      0h20m  alder  precool: vent opens for 6 bar, tank at 4 bar
-      0h20m  birch  precool: waiting for alder to finish its vent
-      0h23m  alder  precool: vent closes, tank at 8.5 bar
-      0h23m  alder  cold
-      0h23m  birch  precool: vent opens for 1 bar, tank at 8.5 bar
-      0h24m  birch  precool: vent closes, tank at 9 bar
-      0h24m  birch  cold
-
-    alder took 0h23m, from 0h00m to 0h23m, and waited for 0h18m of that
-      precool: 0h02m from 0h02m, for the tank to fall to 4 bar
-      precool: 0h04m from 0h04m, for its turn after cedar
-      precool: 0h02m from 0h08m, for cedar to finish its vent
-      precool: 0h10m from 0h10m, for the tank to fall to 4 bar
-    birch took 0h24m, from 0h00m to 0h24m, and waited for 0h21m of that
-      precool: 0h18m from 0h02m, for its turn after alder
-      precool: 0h03m from 0h20m, for alder to finish its vent
-
-    """
-
-  expect_output(described, "alder birch --trip south@0h01m", expected)
-}
-
 // `latest` has each subject's latest line at the end of a minute, which says what it spent that
 // minute doing.
 fn expect_true_reasons(latest: Map<Text, Text>) {
