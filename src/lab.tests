@@ -1,12 +1,5 @@
+import ./runs { mistake_after }
 import ./samples { example }
-
-fn mistake_in(source: [u8]) -> Text {
-  _ = read(source) catch e { return e.message }
-  "nothing"
-}
-
-// What's wrong with the example once `from` is replaced by `to`.
-fn mistake_after(from: Str, to: Str) -> Text { mistake_in(example.replace(from, to)) }
 
 test "the example is read, with its defaults" {
   lab = read(example)
@@ -15,61 +8,6 @@ test "the example is read, with its defaults" {
   expect lab.cryostats[0].warm_kelvin_per_minute == 1
   expect lab.cryostats[0].stages[1]
     == Stage { name: "base", kelvin: 4.2, kelvin_per_minute: 0.5, hold_minutes: 0, vent: none }
-}
-
-test "equipment needs names of its own" {
-  expect mistake_after("birch", "alder") == "the name alder is used twice"
-  expect mistake_after("birch", "south") == "the name south is used twice"
-  expect mistake_after("south", "north") == "the name north is used twice"
-  expect mistake_after("birch", each("", " ", `a\nb`, `a\tb`, `\u001b[2J`))
-    == `"cryostats[1].name": must be one line of text that isn't blank`
-}
-
-test "a name can't look like another, or like none" {
-  expect mistake_after("birch", each("alder ", `al\u200bder`)) == "the name alder is used twice"
-  expect mistake_after("birch", `\u00ad`)
-    == `"cryostats[1].name": must be one line of text that isn't blank`
-}
-
-// Ways to type a name. `seen` is what a reader of the log makes of each.
-table Spelling | typed: Str       | seen: Str {
-  plain        | "bjork 1"        | "bjork 1"
-  capital      | "Bjork 1"        | "Bjork 1"
-  joined       | "bjork1"         | "bjork1"
-  composed     | "bj\u{f6}rk 1"   | "björk 1"
-  decomposed   | "bjo\u{308}rk 1" | "björk 1"
-  no_break     | "bjork\u{a0}1"   | "bjork 1"
-  two_spaces   | "bjork  1"       | "bjork 1"
-  soft_hyphen  | "bj\u{ad}ork 1"  | "bjork 1"
-  empty        | ""               | ""
-}
-
-// What can be put at either end of a name without showing.
-table Unseen | typed: Str {
-  nothing    | ""
-  space      | " "
-  wide_space | "\u{3000}"
-  zero_width | "\u{200b}"
-  filler     | "\u{3164}"
-  mixed      | "\u{2060} \u{feff}"
-}
-
-data Typed { before: Unseen, spelling: Spelling, after: Unseen }
-
-fn Typed.text(self) -> Text { "{@before.typed}{@spelling.typed}{@after.typed}" }
-
-test "names are accepted exactly when a reader can see them and tell them apart" (
-  a: Typed,
-  b: Typed,
-) {
-  source = example.replace(each("south", "alder"), a.text()).replace("birch", b.text())
-  if a.spelling is :empty or b.spelling is :empty {
-    expect mistake_in(source).ends_with("isn't blank")
-  } else if a.spelling.seen == b.spelling.seen {
-    expect mistake_in(source) == "the name {a.spelling.seen} is used twice"
-  } else {
-    expect mistake_in(source) == "nothing"
-  }
 }
 
 test "a cryostat needs a compressor that exists" {

@@ -1,12 +1,26 @@
-// Whole runs that refer to equipment by another spelling of its name.
+// What counts as one name, in the lab's file and on the command line.
 import json
 import shlex
 import server/scenarios { run_command }
 import ./drawn { Drawn }
 import ./lab { Lab }
-import ./runs { expect_output, expect_refusal, with_files }
+import ./runs { expect_output, expect_refusal, mistake_after, mistake_in, with_files }
 import ./samples { example }
 import ./units { show_time }
+
+test "equipment needs names of its own" {
+  expect mistake_after("birch", "alder") == "the name alder is used twice"
+  expect mistake_after("birch", "south") == "the name south is used twice"
+  expect mistake_after("south", "north") == "the name north is used twice"
+  expect mistake_after("birch", each("", " ", `a\nb`, `a\tb`, `\u001b[2J`))
+    == `"cryostats[1].name": must be one line of text that isn't blank`
+}
+
+test "a name can't look like another, or like none" {
+  expect mistake_after("birch", each("alder ", `al\u200bder`)) == "the name alder is used twice"
+  expect mistake_after("birch", `\u00ad`)
+    == `"cryostats[1].name": must be one line of text that isn't blank`
+}
 
 test "a cryostat is found by any spelling, cooled once, and logged as declared" with scenarios {
   described = `
@@ -123,10 +137,14 @@ test "a name that a reader can tell apart, or can't see, isn't found" with scena
 // One of the ways to type a name such as "north é", which all look the same.
 data Spelling { before: Margin, gap: Gap, accent: Accent, after: Margin }
 
+// What can be put at either end of a name without showing.
 table Margin | typed: Str {
   nothing    | ""
   space      | " "
+  wide_space | "\u{3000}"
   zero_width | "\u{200b}"
+  filler     | "\u{3164}"
+  padded     | "\u{2060} \u{feff}"
   mixed      | "\u{2060}\u{3000}\u{feff}"
 }
 
@@ -143,8 +161,47 @@ table Accent | typed: Str {
   held_apart | "e\u{200d}\u{301}"
 }
 
-fn Spelling.spell(self, word: Str) -> Text {
-  "{@before.typed}{word}{@gap.typed}{@accent.typed}{@after.typed}"
+fn Spelling.spell(self, word: Str) -> Text { @with_margins("{word}{@gap.typed}{@accent.typed}") }
+
+fn Spelling.with_margins(self, name: Str) -> Text { "{@before.typed}{name}{@after.typed}" }
+
+// Names that are easily confused. `seen` is what a reader of the log makes of each.
+table Lookalike | seen: Str {
+  plain         | "bjork é"
+  soft_hyphen   | "bjork é"
+  capital       | "Bjork é"
+  joined        | "bjorké"
+  unaccented    | "bjork e"
+  blank         | ""
+}
+
+fn Lookalike.typed(self, spelling: Spelling) -> Text {
+  match self {
+    :plain => spelling.spell("bjork")
+    :soft_hyphen => spelling.spell("bj\u{ad}ork")
+    :capital => spelling.spell("Bjork")
+    :joined => spelling.with_margins("bjork{spelling.accent.typed}")
+    :unaccented => spelling.with_margins("bjork{spelling.gap.typed}e")
+    :blank => spelling.with_margins("")
+  }
+}
+
+test "names are accepted exactly when a reader can see them and tell them apart" (
+  a: Lookalike,
+  a_spelling: Spelling,
+  b: Lookalike,
+  b_spelling: Spelling,
+) {
+  source = example
+    .replace(each("south", "alder"), a.typed(a_spelling))
+    .replace("birch", b.typed(b_spelling))
+  if a is :blank or b is :blank {
+    expect mistake_in(source).ends_with("isn't blank")
+  } else if a.seen == b.seen {
+    expect mistake_in(source) == "the name {a.seen} is used twice"
+  } else {
+    expect mistake_in(source) == "nothing"
+  }
 }
 
 // Successive references take these in turn.

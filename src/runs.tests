@@ -1,10 +1,11 @@
-// Ways for a test to run a lab: through the real main on a simulated machine, or through the
-// controller alone.
+// Ways for a test to try a lab: through the real main on a simulated machine, through the
+// controller alone, or just by reading it.
 import server/scenarios { CommandResult, run_command }
 import ./control
 import ./lab { Lab }
 import ./main
 import ./plant { Plant }
+import ./samples { example }
 
 // In `scene`, `run_command` runs main on a machine that has these files.
 pub fn with_files(files: [(Str, [u8])], scene: fn()) {
@@ -37,3 +38,11 @@ pub fn is_tank_safe(lab: Lab) -> Bool {
   gauge = Plant.gauge()
   gauge.open_vents.size <= 1 and gauge.pressure <= lab.tank.limit_bar
 }
+
+pub fn mistake_in(source: [u8]) -> Text {
+  _ = lab.read(source) catch e { return e.message }
+  "nothing"
+}
+
+// What's wrong with the example once `from` is replaced by `to`.
+pub fn mistake_after(from: Str, to: Str) -> Text { mistake_in(example.replace(from, to)) }
