@@ -4,7 +4,7 @@ import server/scenarios { run_command }
 import ./drawn { Drawn }
 import ./model
 import ./runs { expect_refusal, with_lab }
-import ./samples { example }
+import ./samples { example, small_file }
 
 test "only the named cryostats are cooled, or all if none is named" with scenarios {
   with_lab(example, () => {
@@ -62,6 +62,18 @@ test "--trip trips a compressor" with scenarios {
     expect log.contains("  1h00m  south  tripped\n") and log.contains("  1h45m  south  restarted\n")
     expect log.contains("  1h30m  north  tripped\n") and log.contains("  2h00m  north  restarted\n")
   })
+}
+
+test "a trip in the minute of the restart is refused" with scenarios {
+  expect_refusal(
+    small_file,
+    "--trip north@0h01m --trip north@0h05m",
+    "--trip: at 0h05m, north is still stopped from its trip at 0h01m",
+  )
+}
+
+test "a cryostat can't be tripped" with scenarios {
+  expect_refusal(small_file, "--trip alder@0h01m", "--trip: there's no compressor named alder")
 }
 
 test "a trip of an unknown compressor is refused" with scenarios {

@@ -5,7 +5,7 @@ import server/scenarios { run_command }
 import ./drawn { Drawn }
 import ./lab { Lab }
 import ./runs { expect_output, expect_refusal, mistake_after, mistake_in, with_files }
-import ./samples { example }
+import ./samples { example, small_file }
 import ./units { show_time }
 
 test "equipment needs names of its own" {
@@ -20,6 +20,10 @@ test "a name can't look like another, or like none" {
   expect mistake_after("birch", each("alder ", `al\u200bder`)) == "the name alder is used twice"
   expect mistake_after("birch", `\u00ad`)
     == `"cryostats[1].name": must be one line of text that isn't blank`
+}
+
+test "a cryostat can't have a compressor's name under another spelling" with scenarios {
+  expect_refusal(small_file.replace("alder", "south "), "", "the name south is used twice")
 }
 
 test "a cryostat is found by any spelling, cooled once, and logged as declared" with scenarios {
@@ -103,18 +107,9 @@ test "a compressor is found by any spelling, in a trip and by its cryostats" wit
   expect_output(described, "--trip 'north  hall@0h01m'", expected)
 }
 
-const just_alder = `
-  { "tank": { "limit_bar": 10, "start_bar": 0, "recovery_bar_per_minute": 0.5 },
-    "compressors": [{ "name": "north", "restart_minutes": 5 }],
-    "cryostats": [
-      { "name": "alder", "compressor": "north",
-        "stages": [
-          { "name": "precool", "kelvin": 95, "kelvin_per_minute": 100 } ] } ] }
-  `
-
 test "a stopped compressor can't be tripped under another spelling" with scenarios {
   expect_refusal(
-    just_alder,
+    small_file,
     "--trip north@0h01m --trip 'north @0h03m'",
     "--trip: at 0h03m, north is still stopped from its trip at 0h01m",
   )
@@ -131,7 +126,12 @@ test "a tab, a line break or a direction mark is ignored only on the command lin
 
 test "a name that a reader can tell apart, or can't see, isn't found" with scenarios {
   name = each("Alder", "al der", "alder\u{2800}", "", "\u{200b}")
-  expect_refusal(just_alder, "'{name}'", "there's no cryostat named {name}")
+  expect_refusal(small_file, "'{name}'", "there's no cryostat named {name}")
+}
+
+test "case tells a cryostat's compressor from the declared one" with scenarios {
+  described = small_file.replace(`"compressor": "north"`, `"compressor": "North"`)
+  expect_refusal(described, "", "alder: there's no compressor named North")
 }
 
 // One of the ways to type a name such as "north é", which all look the same.

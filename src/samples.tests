@@ -5,6 +5,17 @@ import ./units { Minutes }
 
 pub const example: Str = embed "../examples/lab.json"
 
+// The file of a lab whose only cryostat, alder, is on north.
+pub const small_file = `
+  { "tank": { "limit_bar": 10, "start_bar": 0, "recovery_bar_per_minute": 0.5 },
+    "compressors": [{ "name": "north", "restart_minutes": 4 },
+                    { "name": "south", "restart_minutes": 4 }],
+    "cryostats": [
+      { "name": "alder", "compressor": "north",
+        "stages": [
+          { "name": "base", "kelvin": 195, "kelvin_per_minute": 100 } ] } ] }
+  `
+
 // Cools by 100 K a minute.
 pub fn stage(name: Name, kelvin: PositiveKelvin, hold: Minutes = 0, vent: Vent? = none) -> Stage {
   Stage { name, kelvin, kelvin_per_minute: 100, hold_minutes: hold, vent }

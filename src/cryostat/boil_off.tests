@@ -257,3 +257,60 @@ test "a further trip leaves a boil-off its open vent or its place" with scenario
 
   expect_output(described, "--trip north@0h10m --trip north@0h14m --trip north@0h40m", expected)
 }
+
+test "boil-offs of one minute go in the cryostats' order, whichever trip came first"
+    with scenarios {
+  described = `
+    { "tank": { "limit_bar": 10, "start_bar": 0, "recovery_bar_per_minute": 1 },
+      "compressors": [{ "name": "north", "restart_minutes": 4 },
+                      { "name": "south", "restart_minutes": 4 }],
+      "cryostats": [
+        { "name": "alder", "compressor": "south", "start_kelvin": 4, "warm_kelvin_per_minute": 5,
+          "resume_kelvin": 77, "boil_off": { "kelvin": 4, "rise_bar": 10, "minutes": 2 },
+          "stages": [
+            { "name": "base", "kelvin": 4, "kelvin_per_minute": 100 } ] },
+        { "name": "birch", "compressor": "north", "start_kelvin": 4, "warm_kelvin_per_minute": 5,
+          "resume_kelvin": 77, "boil_off": { "kelvin": 4, "rise_bar": 4, "minutes": 1 },
+          "stages": [
+            { "name": "base", "kelvin": 4, "kelvin_per_minute": 100 } ] } ] }
+    `
+
+  expected = """
+      0h00m  north  tripped
+      0h00m  north  warm-up command sent to birch
+      0h00m  south  tripped
+      0h00m  south  warm-up command sent to alder
+      0h00m  alder  cooldown begins
+      0h00m  alder  warm-up: waiting for south to restart
+      0h00m  birch  cooldown begins
+      0h00m  birch  warm-up: waiting for north to restart
+      0h01m  alder  boil-off: vent opens for 10 bar, tank at 0 bar
+      0h01m  birch  boil-off: waiting for alder to finish its vent
+      0h03m  alder  boil-off: vent closes, tank at 8 bar
+      0h03m  alder  warm-up: waiting for south to restart
+      0h03m  birch  boil-off: waiting for the tank to fall to 6 bar
+      0h04m  north  restarted
+      0h04m  south  restarted
+      0h04m  alder  warm-up: done, resuming at 24 K
+      0h04m  alder  base: set-point 4 K
+      0h05m  alder  base: sensor confirms 4 K
+      0h05m  alder  cold
+      0h05m  birch  boil-off: vent opens for 4 bar, tank at 6 bar
+      0h06m  birch  boil-off: vent closes, tank at 9 bar
+      0h06m  birch  warm-up: done, resuming at 34 K
+      0h06m  birch  base: set-point 4 K
+      0h07m  birch  base: sensor confirms 4 K
+      0h07m  birch  cold
+
+    alder took 0h05m, from 0h00m to 0h05m, and waited for 0h02m of that
+      warm-up: 0h01m from 0h00m, for south to restart
+      warm-up: 0h01m from 0h03m, for south to restart
+    birch took 0h07m, from 0h00m to 0h07m, and waited for 0h05m of that
+      warm-up: 0h01m from 0h00m, for north to restart
+      boil-off: 0h02m from 0h01m, for alder to finish its vent
+      boil-off: 0h02m from 0h03m, for the tank to fall to 6 bar
+
+    """
+
+  expect_output(described, "--trip south@0h00m --trip north@0h00m", expected)
+}

@@ -165,3 +165,37 @@ test "a boil-off is waited for in the same way, even one that wasn't started" wi
 
   expect_output(described, "alder birch --trip south@0h01m", expected)
 }
+
+test "a cryostat that wasn't started never resumes, so it boils off after the restart"
+    with scenarios {
+  described = `
+    { "tank": { "limit_bar": 10, "start_bar": 0, "recovery_bar_per_minute": 0.5 },
+      "compressors": [{ "name": "north", "restart_minutes": 4 },
+                      { "name": "south", "restart_minutes": 4 }],
+      "cryostats": [
+        { "name": "alder", "compressor": "south",
+          "stages": [
+            { "name": "base", "kelvin": 195, "kelvin_per_minute": 100 } ] },
+        { "name": "birch", "compressor": "north", "start_kelvin": 4, "warm_kelvin_per_minute": 10,
+          "resume_kelvin": 77, "boil_off": { "kelvin": 100, "rise_bar": 3, "minutes": 2 },
+          "stages": [
+            { "name": "base", "kelvin": 4, "kelvin_per_minute": 100 } ] } ] }
+    `
+
+  expected = """
+      0h00m  alder  cooldown begins
+      0h00m  alder  base: set-point 195 K
+      0h01m  alder  base: sensor confirms 195 K
+      0h01m  alder  cold
+      0h02m  north  tripped
+      0h02m  north  warm-up command sent to birch
+      0h06m  north  restarted
+      0h12m  birch  boil-off: vent opens for 3 bar, tank at 0 bar
+      0h14m  birch  boil-off: vent closes, tank at 2 bar
+
+    alder took 0h01m, from 0h00m to 0h01m, and never waited
+
+    """
+
+  expect_output(described, "alder --trip north@0h02m", expected)
+}

@@ -1,6 +1,7 @@
 // How vents take turns, and what a trip does to a stage's vent.
+import server/scenarios
 import ../plant { Simulator }
-import ../runs { is_tank_safe, log_of }
+import ../runs { expect_output, is_tank_safe, log_of }
 import ../samples { cryostat, lab_of, mid_vent, north_trips, stage }
 
 // a and b ask at the same minute. c asks later, and would fit while b waits for room.
@@ -55,4 +56,57 @@ test "a stage that's called boil-off waits its turn, and a trip closes its vent"
   log = log_of(misleading_name)
   expect log.contains("0h01m  c  boil-off: waiting for its turn after b\n")
   expect log.contains("0h06m  c  boil-off: vent closes")
+}
+
+test "a trip cuts short the vent of a stage that's called boil-off, which is run again"
+    with scenarios {
+  described = `
+    { "tank": { "limit_bar": 10, "start_bar": 0, "recovery_bar_per_minute": 0.5 },
+      "compressors": [{ "name": "north", "restart_minutes": 4 },
+                      { "name": "south", "restart_minutes": 4 }],
+      "cryostats": [
+        { "name": "alder", "compressor": "north", "warm_kelvin_per_minute": 100,
+          "stages": [
+            { "name": "boil-off", "kelvin": 195, "kelvin_per_minute": 100,
+              "vent": { "rise_bar": 5, "minutes": 3 } } ] },
+        { "name": "birch", "compressor": "south",
+          "stages": [
+            { "name": "base", "kelvin": 195, "kelvin_per_minute": 100,
+              "vent": { "rise_bar": 2, "minutes": 1 } } ] } ] }
+    `
+
+  expected = """
+      0h00m  alder  cooldown begins
+      0h00m  alder  boil-off: set-point 195 K
+      0h00m  birch  cooldown begins
+      0h00m  birch  base: set-point 195 K
+      0h01m  alder  boil-off: sensor confirms 195 K
+      0h01m  birch  base: sensor confirms 195 K
+      0h01m  alder  boil-off: vent opens for 5 bar, tank at 0 bar
+      0h01m  birch  base: waiting for alder to finish its vent
+      0h03m  north  tripped
+      0h03m  north  warm-up command sent to alder
+      0h03m  alder  boil-off: vent closes, tank at 2.333 bar
+      0h03m  alder  warm-up: waiting for room temperature after north tripped
+      0h03m  birch  base: vent opens for 2 bar, tank at 2.333 bar
+      0h04m  alder  warm-up: waiting for north to restart
+      0h04m  birch  base: vent closes, tank at 3.833 bar
+      0h04m  birch  cold
+      0h07m  north  restarted
+      0h07m  alder  warm-up: done, starting from the first stage
+      0h07m  alder  boil-off: set-point 195 K
+      0h08m  alder  boil-off: sensor confirms 195 K
+      0h08m  alder  boil-off: vent opens for 5 bar, tank at 1.833 bar
+      0h11m  alder  boil-off: vent closes, tank at 5.333 bar
+      0h11m  alder  cold
+
+    alder took 0h11m, from 0h00m to 0h11m, and waited for 0h04m of that
+      warm-up: 0h01m from 0h03m, for room temperature after north tripped
+      warm-up: 0h03m from 0h04m, for north to restart
+    birch took 0h04m, from 0h00m to 0h04m, and waited for 0h02m of that
+      base: 0h02m from 0h01m, for alder to finish its vent
+
+    """
+
+  expect_output(described, "--trip north@0h03m", expected)
 }

@@ -391,3 +391,46 @@ test "a trip in the first minute warms a cryostat from its start_kelvin, with no
     0h04m  a  cold
     """
 }
+
+test "each trip of a cryostat that keeps every stage is a cooldown of its own" with scenarios {
+  described = `
+    { "tank": { "limit_bar": 10, "start_bar": 0, "recovery_bar_per_minute": 0.5 },
+      "compressors": [{ "name": "north", "restart_minutes": 4 },
+                      { "name": "south", "restart_minutes": 4 }],
+      "cryostats": [
+        { "name": "alder", "compressor": "north", "start_kelvin": 2,
+          "resume_kelvin": 100,
+          "stages": [
+            { "name": "base", "kelvin": 95, "kelvin_per_minute": 100 } ] } ] }
+    `
+
+  expected = """
+      0h00m  alder  cooldown begins
+      0h00m  alder  base: set-point 95 K
+      0h00m  alder  base: sensor confirms 2 K
+      0h00m  alder  cold
+      0h01m  north  tripped
+      0h01m  north  warm-up command sent to alder
+      0h01m  alder  cooldown begins
+      0h01m  alder  warm-up: waiting for north to restart
+      0h05m  north  restarted
+      0h05m  alder  warm-up: done, resuming at 6 K
+      0h05m  alder  cold
+      0h20m  north  tripped
+      0h20m  north  warm-up command sent to alder
+      0h20m  alder  cooldown begins
+      0h20m  alder  warm-up: waiting for north to restart
+      0h24m  north  restarted
+      0h24m  alder  warm-up: done, resuming at 10 K
+      0h24m  alder  cold
+
+    alder took 0h00m, from 0h00m to 0h00m, and never waited
+    alder took 0h04m, from 0h01m to 0h05m, and waited for 0h04m of that
+      warm-up: 0h04m from 0h01m, for north to restart
+    alder took 0h04m, from 0h20m to 0h24m, and waited for 0h04m of that
+      warm-up: 0h04m from 0h20m, for north to restart
+
+    """
+
+  expect_output(described, "--trip north@0h01m --trip north@0h20m", expected)
+}
