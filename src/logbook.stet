@@ -6,14 +6,15 @@ import ./units { Bar, Kelvin, Minutes, show_bar, show_kelvin, show_time }
 // `subject` is the name of a cryostat or a compressor.
 pub data Entry { minute: Minutes, subject: Text, event: Event }
 
+// A `label` is what the log calls a wait or a vent: its stage's name, "warm-up" or "boil-off".
 pub type Event =
   | began
   | cooling(stage: Text, set_point: Kelvin)
   | confirmed(stage: Text, reading: Kelvin)
   | holding(stage: Text, Minutes)
-  | waiting(stage: Text, Obstacle)
-  | vent_opened(stage: Text, rise: Bar, pressure: Bar)
-  | vent_closed(stage: Text, pressure: Bar)
+  | waiting(label: Text, Obstacle)
+  | vent_opened(label: Text, rise: Bar, pressure: Bar)
+  | vent_closed(label: Text, pressure: Bar)
   | cold
   | starting_over
   | resuming(reading: Kelvin)
@@ -51,10 +52,10 @@ fn Event.describe(self) -> Text {
     :cooling(stage, set_point) => "{stage}: set-point {show_kelvin(set_point)}"
     :confirmed(stage, reading) => "{stage}: sensor confirms {show_kelvin(reading)}"
     :holding(stage, minutes) => "{stage}: holding for {show_time(minutes)}"
-    :waiting(stage, obstacle) => "{stage}: waiting for {obstacle.describe()}"
-    :vent_opened(stage, rise, pressure) =>
-      "{stage}: vent opens for {show_bar(rise)}, tank at {show_bar(pressure)}"
-    :vent_closed(stage, pressure) => "{stage}: vent closes, tank at {show_bar(pressure)}"
+    :waiting(label, obstacle) => "{label}: waiting for {obstacle.describe()}"
+    :vent_opened(label, rise, pressure) =>
+      "{label}: vent opens for {show_bar(rise)}, tank at {show_bar(pressure)}"
+    :vent_closed(label, pressure) => "{label}: vent closes, tank at {show_bar(pressure)}"
     :cold => "cold"
     :starting_over => "warm-up: done, starting from the first stage"
     :resuming(reading) => "warm-up: done, resuming at {show_kelvin(reading)}"

@@ -7,7 +7,7 @@ import ./units { Bar, Kelvin }
 type Timing { cryostat: Text, start: Int, end: Int = 0, waited: List<IdleMinute> = [] }
 
 // One minute that a cryostat spent waiting. `asked_at` is when it joined the line, if it's in that.
-type IdleMinute { minute: Int, stage: Text, reason: Text, asked_at: Int? = none }
+type IdleMinute { minute: Int, label: Text, reason: Text, asked_at: Int? = none }
 
 type Activity =
   | left_alone
@@ -163,7 +163,7 @@ fn line_for_tank(units: [Unit], now: Int) -> List<Int> {
   line
 }
 
-// The vent that it's queued for, and its name in the summary.
+// The vent that it's queued for, and its label in the summary.
 fn Unit.wanted_vent(self) -> (Text, Vent) {
   if @owes_boil_off and @cryostat.boil_off is some(boil_off) {
     return ("boil-off", Vent { rise_bar: boil_off.rise_bar, minutes: boil_off.minutes })
@@ -183,11 +183,11 @@ fn idle_minute(lab: Lab, units: [Unit], index: Int, now: Int) -> IdleMinute? {
       "room temperature after {unit.cryostat.compressor} tripped"
     }
 
-    return IdleMinute { minute: now, stage: "warm-up", reason }
+    return IdleMinute { minute: now, label: "warm-up", reason }
   }
 
   :queued(since) = unit.activity else return none
-  (stage, vent) = unit.wanted_vent()
+  (label, vent) = unit.wanted_vent()
   reason = if just_ahead(units, index, now) is some(ahead) {
     name = units[ahead].cryostat.name
     if units[ahead].activity is :venting(_, _) {
@@ -199,7 +199,7 @@ fn idle_minute(lab: Lab, units: [Unit], index: Int, now: Int) -> IdleMinute? {
     "the tank to fall to {(lab.tank.limit_bar - vent.rise_bar).text().without_trailing_zeros()} bar"
   }
 
-  IdleMinute { minute: now, stage, reason, asked_at: since }
+  IdleMinute { minute: now, label, reason, asked_at: since }
 }
 
 // The index of whoever vents last before the unit at `index`, which is queued.
@@ -246,13 +246,13 @@ fn Timing.lines(self) -> List<Text> {
     "{@cryostat} took {time(@end - @start)}, from {time(@start)} to {time(@end)}, and {waiting}",
   ]
 
-  // A wait is an unbroken run of minutes with the same stage, reason and place in the line.
+  // A wait is an unbroken run of minutes with the same label, reason and place in the line.
   var length = 0
   for at, idle in @waited {
     length += 1
     if @waited.get(at + 1) == IdleMinute { ..idle, minute: idle.minute + 1 } { continue }
     lines.push(
-      "  {idle.stage}: {time(length)} from {time(idle.minute + 1 - length)}, for {idle.reason}"
+      "  {idle.label}: {time(length)} from {time(idle.minute + 1 - length)}, for {idle.reason}"
     )
     length = 0
   }

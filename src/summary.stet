@@ -9,7 +9,7 @@ pub type Summary { cooldowns: List<Cooldown> = [], under_way: Map<Text, Size> = 
 // `last_entry` is the minute of its latest entry, which is its end once the cryostat is cold.
 type Cooldown { cryostat: Text, start: Minutes, last_entry: Minutes, waits: List<Wait> = [] }
 
-type Wait { stage: Text, obstacle: Obstacle, start: Minutes, length: Minutes? = none }
+type Wait { label: Text, obstacle: Obstacle, start: Minutes, length: Minutes? = none }
 
 pub fn Summary.new() -> Summary { Summary {} }
 
@@ -41,8 +41,8 @@ fn Cooldown.add(edit self, entry: Entry) {
     wait.length = entry.minute - wait.start
   }
 
-  if entry.event is :waiting(stage, obstacle) {
-    @waits.push(Wait { stage, obstacle, start: entry.minute })
+  if entry.event is :waiting(label, obstacle) {
+    @waits.push(Wait { label, obstacle, start: entry.minute })
   }
 
   @last_entry = entry.minute
@@ -61,7 +61,7 @@ fn Cooldown.heading(self) -> Text {
 }
 
 fn Wait.line(self) -> Text {
-  "  {@stage}: {show_time(@minutes())} from {show_time(@start)}, for {@obstacle.describe()}"
+  "  {@label}: {show_time(@minutes())} from {show_time(@start)}, for {@obstacle.describe()}"
 }
 
 fn Wait.minutes(self) -> Minutes { @length else panic("a cryostat that's cold isn't waiting") }
