@@ -4,7 +4,7 @@ import ../plant { Plant }
 import ../turns
 import ../units { Kelvin }
 import ../vent_line { VentLine }
-import ./terms { is_in_line_to_boil_off, is_in_stages }
+import ./terms { is_in_line_to_boil_off, is_in_stages, may_wait_for }
 import ./vents { close_vent, open_vent_when_clear }
 import ./waits { wait_through_trips }
 
@@ -46,7 +46,7 @@ pub fn run_boil_off(cryostat: Cryostat, boil_off: BoilOff) {
 
   // These carry the rules of `sequence.run` through a boil-off.
   claim before Plant.open_vent(_, _) { is_in_line_to_boil_off() }
-  claim before turns.wait_for(phase) { phase is :stages or (phase is :vents and is_in_stages()) }
+  claim before turns.wait_for(phase) { may_wait_for(phase) }
   claim is_in_stages()
 
   place = VentLine.join(cryostat.name, :boil_off, Plant.now(), boil_off.vent())

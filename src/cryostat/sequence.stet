@@ -5,7 +5,7 @@ import ../logbook { note }
 import ../plant { Plant }
 import ../turns
 import ./stages { run_stages }
-import ./terms { is_cleared, is_in_line_to_boil_off, is_in_stages }
+import ./terms { is_cleared, is_in_line_to_boil_off, may_wait_for }
 import ./waits { Tripped, next_minute }
 import ./warm_up { finish_warm_up, stop_warming }
 
@@ -15,10 +15,10 @@ pub fn run(cryostat: Cryostat) {
   claim before Plant.cool_to(_, _, _) { is_cleared(cryostat) }
   claim before Plant.open_vent(_, _) { is_cleared(cryostat) or is_in_line_to_boil_off() }
 
-  // Its first command, a set-point, isn't before the first minute's stages. It only waits for a
-  // minute's stages, or from there for the same minute's vents.
+  // Its first command, a set-point, isn't before the first minute's stages. It keeps to the
+  // phases, and has no other way to wait or to move the clock.
   claim before Plant.cool_to(_, _, _) { turns.wait_for(:stages) called }
-  claim before turns.wait_for(phase) { phase is :stages or (phase is :vents and is_in_stages()) }
+  claim before turns.wait_for(phase) { may_wait_for(phase) }
   claim never uses tasks except [turns.wait_for]
   claim never uses Timer except [turns.wait_for]
   claim never uses Plant.advance

@@ -4,7 +4,7 @@ import ../lab { Cryostat }
 import ../plant { Plant }
 import ../turns
 import ./boil_off { has_read_at_most, run_boil_off }
-import ./terms { is_in_stages }
+import ./terms { may_wait_for }
 
 pub fn run(cryostat: Cryostat) {
   claim never uses Plant.cool_to
@@ -37,7 +37,7 @@ pub fn run(cryostat: Cryostat) {
   }
 
   // It keeps to the phases as `sequence.run` does.
-  claim before turns.wait_for(phase) { phase is :stages or (phase is :vents and is_in_stages()) }
+  claim before turns.wait_for(phase) { may_wait_for(phase) }
   claim never uses tasks except [turns.wait_for]
   claim never uses Timer except [turns.wait_for]
   claim never uses Plant.advance

@@ -5,7 +5,10 @@ import ../plant { Plant }
 import ../turns
 import ../units { Kelvin, room_temperature }
 import ./boil_off { has_read_at_most, run_boil_off }
-import ./terms { is_cleared, is_in_line_to_boil_off, is_in_stages, may_cool_again }
+import ./terms {
+  is_cleared, is_cold_enough_to_resume, is_in_line_to_boil_off, is_in_stages, is_ready_to_cool,
+  may_cool_again, may_wait_for,
+}
 
 // Waits until it can resume or start over. Returns how many of its `finished` stages it keeps.
 pub fn finish_warm_up(cryostat: Cryostat, finished: Size) -> Size {
@@ -19,7 +22,7 @@ pub fn finish_warm_up(cryostat: Cryostat, finished: Size) -> Size {
 
   // If it's cold enough to resume, it keeps all that it can. Otherwise it keeps none.
   claim last Plant.temperature(_) returned reading
-    and if cryostat.resume_kelvin is some(warmest) and reading <= warmest {
+    and if is_cold_enough_to_resume(cryostat, reading) {
       result == finished or reading > cryostat.stages[result].kelvin
     } else {
       result == 0
@@ -51,7 +54,7 @@ pub fn finish_warm_up(cryostat: Cryostat, finished: Size) -> Size {
 
   // These carry the rules of `sequence.run` through a warm-up.
   claim before Plant.open_vent(_, _) { is_in_line_to_boil_off() }
-  claim before turns.wait_for(phase) { phase is :stages or (phase is :vents and is_in_stages()) }
+  claim before turns.wait_for(phase) { may_wait_for(phase) }
   claim is_in_stages()
   claim is_cleared(cryostat) and may_cool_again(cryostat)
 
@@ -98,8 +101,7 @@ pub fn stop_warming(cryostat: Cryostat) {
 
 fn obstacle_to_cooling(cryostat: Cryostat, reading: Kelvin) -> Obstacle? {
   claim (result is none)
-    == (Plant.is_running(cryostat.compressor) returned true
-      and (reading >= 295 or (cryostat.resume_kelvin is some(warmest) and reading <= warmest)))
+    == (Plant.is_running(cryostat.compressor) returned true and is_ready_to_cool(cryostat, reading))
 
   if reading < room_temperature and not can_resume(cryostat, reading) {
     return :still_cold(cryostat.compressor)
