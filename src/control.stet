@@ -18,9 +18,9 @@ import ./vent_line { Line, VentLine }
 pub fn run(lab: Lab, started: [Cryostat], on_entry: fn(Entry)) {
   // Each command is only reached through the functions that have the claims about it.
   claim never uses Plant.open_vent except [vent_line.try_open]
-  claim never uses vent_line.try_open except [vents.run_vent, boil_off.run_boil_off]
-  claim never uses Plant.close_vent except [vents.run_vent, boil_off.run_boil_off]
-  claim never uses vents.run_vent except [stages.run_stages]
+  claim never uses vent_line.try_open except [vents.run_vent]
+  claim never uses Plant.close_vent except [vents.run_vent]
+  claim never uses vents.run_vent except [stages.run_stages, boil_off.run_boil_off]
   claim never uses boil_off.run_boil_off except [warm_up.finish_warm_up, stand_by.run]
   claim never uses warm_up.finish_warm_up except [sequence.cool_down]
   claim never uses Plant.cool_to except [stages.run_stages, warm_up.stop_warming]

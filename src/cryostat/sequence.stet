@@ -88,7 +88,7 @@ inline fn cool_down(cryostat: Cryostat, already_finished: Size) {
 fn wait_for_trip(cryostat: Cryostat) {
   claim if succeeds { is_cleared(cryostat) }
 
-  while Plant.has_trips_ahead(cryostat.compressor) { next_minute(cryostat) }
+  while Plant.has_trips_ahead(cryostat.compressor) { next_minute(cryostat, :stop) }
 }
 
 // Its latest pass got through every stage, and no trip has been noticed since.

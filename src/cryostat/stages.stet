@@ -3,7 +3,7 @@ import ../lab { Cryostat, Stage }
 import ../logbook { note }
 import ../plant { Plant }
 import ../turns
-import ./terms { is_cleared, is_in_stages, is_tripped }
+import ./terms { is_cleared, is_in_stages, is_tripped, may_wait_for }
 import ./vents { run_vent }
 import ./waits { Tripped, next_minute, wait_minutes }
 
@@ -37,8 +37,10 @@ pub fn run_stages(cryostat: Cryostat, kept: Size) -> Size {
     cryostat.stages.get(kept + Plant.cool_to.calls.size - 1) == held
   }
 
-  claim before run_vent(_, _, vent) {
-    hold.calls.size == Plant.cool_to.calls.size
+  claim before run_vent(vented, kind, _, vent) {
+    vented == cryostat
+      and kind is :stage
+      and hold.calls.size == Plant.cool_to.calls.size
       and cryostat.stages.get(kept + Plant.cool_to.calls.size - 1)?.vent == vent
   }
 
@@ -61,7 +63,8 @@ pub fn run_stages(cryostat: Cryostat, kept: Size) -> Size {
   }
 
   // These carry the rules of `sequence.run` through the stages.
-  claim before run_vent(_, _, _) { Plant.cool_to called }
+  claim before run_vent(_, _, _, _) { Plant.cool_to called }
+  claim before turns.wait_for(phase) { may_wait_for(phase) }
   claim is_in_stages()
   claim before Plant.cool_to(_, _, _) { is_cleared(cryostat) }
   claim before Plant.open_vent(_, _) { is_cleared(cryostat) }
@@ -76,7 +79,7 @@ pub fn run_stages(cryostat: Cryostat, kept: Size) -> Size {
 fn run_stage(cryostat: Cryostat, stage: Stage) {
   reach_set_point(cryostat, stage)
   hold(cryostat, stage)
-  if stage.vent is some(vent) { run_vent(cryostat, stage, vent) }
+  if stage.vent is some(vent) { run_vent(cryostat, :stage, stage.name, vent) }
 }
 
 // Only the sensor can end this wait. The stage's rate says nothing about where the cryostat is.
@@ -91,7 +94,7 @@ fn reach_set_point(cryostat: Cryostat, stage: Stage) {
   loop {
     reading = Plant.temperature(cryostat.name)
     if reading <= stage.kelvin { return note(cryostat.name, :confirmed(stage.name, reading)) }
-    next_minute(cryostat)
+    next_minute(cryostat, :stop)
   }
 }
 
@@ -105,7 +108,7 @@ fn hold(cryostat: Cryostat, stage: Stage) {
     note(cryostat.name, :holding(stage.name, stage.hold_minutes))
   }
 
-  wait_minutes(cryostat, stage.hold_minutes)
+  wait_minutes(cryostat, stage.hold_minutes, :stop)
 }
 
 // There's been a hold for each of `stages`, and a vent for each that has one.

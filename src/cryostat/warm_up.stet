@@ -38,7 +38,9 @@ pub fn finish_warm_up(cryostat: Cryostat, finished: Size) -> Size {
     }
   }
 
+  // It gives no set-point, and takes no notice of a further trip's command.
   claim never uses Plant.cool_to
+  claim Plant.is_warming never called
 
   // No other is vented: each one follows a crossing of its own.
   claim before run_boil_off(vented, boil_off) {
