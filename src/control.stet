@@ -21,7 +21,8 @@ pub fn run(lab: Lab, started: [Cryostat], on_entry: fn(Entry)) {
   claim never uses vent_line.try_open except [vents.run_vent]
   claim never uses Plant.close_vent except [vents.run_vent]
   claim never uses vents.run_vent except [stages.run_stages, boil_off.run_boil_off]
-  claim never uses boil_off.run_boil_off except [warm_up.finish_warm_up, stand_by.run]
+  claim never uses boil_off.run_boil_off except [boil_off.watch_for_a_minute]
+  claim never uses boil_off.watch_for_a_minute except [warm_up.finish_warm_up, stand_by.run]
   claim never uses warm_up.finish_warm_up except [sequence.cool_down]
   claim never uses Plant.cool_to except [stages.run_stages, warm_up.stop_warming]
   claim never uses stages.run_stages except [sequence.cool_down]

@@ -3,35 +3,24 @@
 import ../lab { Cryostat }
 import ../plant { Plant }
 import ../turns
-import ./boil_off { has_read_at_most, run_boil_off }
+import ./boil_off { has_vented_each_boil_off, owes_boil_off, watch_for_a_minute }
 import ./terms { may_wait_for }
 
 pub fn run(cryostat: Cryostat) {
   claim never uses Plant.cool_to
 
-  // If its sensor goes past the boil-off's kelvin, that's vented. No other vent is.
-  claim if cryostat.boil_off is some(boil_off) {
-    after Plant.temperature(_) returned earlier {
-      earlier > boil_off.kelvin
-        or run_boil_off returned _
-        or every Plant.temperature(_) returned later { later <= boil_off.kelvin }
-    }
-  }
-
-  claim run_boil_off.calls.size <= 1
-  claim before run_boil_off(vented, boil_off) {
-    vented == cryostat
-      and cryostat.boil_off == boil_off
-      and last Plant.temperature(_) returned reading
-      and reading > boil_off.kelvin
-      and has_read_at_most(boil_off.kelvin)
+  // It vents the boil-off that its own sensor shows it owes, and no other.
+  claim has_vented_each_boil_off(cryostat)
+  claim before boil_off.run_boil_off(vented, owed) {
+    vented == cryostat and owes_boil_off(cryostat, owed)
   }
 
   claim before Plant.temperature(sensed) { sensed == cryostat.name }
+  claim boil_off.run_boil_off.calls.size <= 1
 
   // It doesn't end while a boil-off could still come.
-  claim if cryostat.boil_off is some(boil_off) {
-    (last Plant.temperature(_) returned reading and reading > boil_off.kelvin)
+  claim if cryostat.boil_off is some(owed) {
+    (last Plant.temperature(_) returned reading and reading > owed.kelvin)
       or (last Plant.is_warming(cryostat.name) returned false
         and last Plant.has_trips_ahead(cryostat.compressor) returned false)
   }
@@ -42,14 +31,14 @@ pub fn run(cryostat: Cryostat) {
   claim never uses Timer except [turns.wait_for]
   claim never uses Plant.advance
 
-  boil_off = cryostat.boil_off else return
+  kelvin = cryostat.boil_off?.kelvin else return
   turns.wait_for(:stages)
-  if Plant.temperature(cryostat.name) > boil_off.kelvin { return }
+  var reading = Plant.temperature(cryostat.name)
+  while reading <= kelvin
+      and (Plant.is_warming(cryostat.name) or Plant.has_trips_ahead(cryostat.compressor)) {
+    invariant last Plant.temperature(cryostat.name) returned reading
+    invariant reading > kelvin or boil_off.run_boil_off never called
 
-  while Plant.is_warming(cryostat.name) or Plant.has_trips_ahead(cryostat.compressor) {
-    turns.wait_for(:stages)
-    if Plant.temperature(cryostat.name) > boil_off.kelvin {
-      return run_boil_off(cryostat, boil_off)
-    }
+    _ = watch_for_a_minute(cryostat, edit reading)
   }
 }

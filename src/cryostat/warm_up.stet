@@ -4,7 +4,7 @@ import ../logbook { Obstacle, note }
 import ../plant { Plant }
 import ../turns
 import ../units { Kelvin, room_temperature }
-import ./boil_off { has_read_at_most, run_boil_off }
+import ./boil_off { has_vented_each_boil_off, owes_boil_off, watch_for_a_minute }
 import ./terms {
   is_cleared, is_cold_enough_to_resume, is_in_line_to_boil_off, is_in_stages, is_ready_to_cool,
   may_cool_again, may_wait_for,
@@ -28,31 +28,18 @@ pub fn finish_warm_up(cryostat: Cryostat, finished: Size) -> Size {
       result == 0
     }
 
-  // Each time the sensor goes past the boil-off's kelvin, a boil-off has been vented by the end,
+  // It vents each boil-off that its own sensor shows it owes, and no other. That's done by the end,
   // and so before the next set-point.
-  claim if cryostat.boil_off is some(boil_off) {
-    after Plant.temperature(_) returned earlier {
-      earlier > boil_off.kelvin
-        or run_boil_off returned _
-        or every Plant.temperature(_) returned later { later <= boil_off.kelvin }
-    }
+  claim has_vented_each_boil_off(cryostat)
+  claim before boil_off.run_boil_off(vented, owed) {
+    vented == cryostat and owes_boil_off(cryostat, owed)
   }
+
+  claim before Plant.temperature(sensed) { sensed == cryostat.name }
 
   // It gives no set-point, and takes no notice of a further trip's command.
   claim never uses Plant.cool_to
   claim Plant.is_warming never called
-
-  // No other is vented: each one follows a crossing of its own.
-  claim before run_boil_off(vented, boil_off) {
-    vented == cryostat
-      and cryostat.boil_off == boil_off
-      and last Plant.temperature(_) returned reading
-      and reading > boil_off.kelvin
-      and has_read_at_most(boil_off.kelvin)
-      and after run_boil_off(_, _) returned _ { has_read_at_most(boil_off.kelvin) }
-  }
-
-  claim before Plant.temperature(sensed) { sensed == cryostat.name }
 
   // These carry the rules of `sequence.run` through a warm-up.
   claim before Plant.open_vent(_, _) { is_in_line_to_boil_off() }
@@ -69,11 +56,8 @@ pub fn finish_warm_up(cryostat: Cryostat, finished: Size) -> Size {
 
     if logged != obstacle { note(cryostat.name, :waiting("warm-up", obstacle)) }
     logged = obstacle
-    turns.wait_for(:stages)
-    previous = replace(edit reading, Plant.temperature(cryostat.name))
-    if cryostat.boil_off is some(boil_off) and previous <= boil_off.kelvin < reading {
-      run_boil_off(cryostat, boil_off)
-
+    has_boiled_off = watch_for_a_minute(cryostat, edit reading)
+    if has_boiled_off {
       // It has gone on warming, and any further wait is a new one.
       reading = Plant.temperature(cryostat.name)
       logged = none
