@@ -1,4 +1,4 @@
-import ./runs { mistake_after }
+import ./runs { mistake_after, mistake_in }
 import ./samples { example }
 
 test "the example is read, with its defaults" {
@@ -82,4 +82,25 @@ test "a boil-off has a vent's limits" {
 
 test "a misspelled field is refused, and not skipped" {
   expect mistake_after("hold_minutes", "hold_mins").ends_with("Did you mean hold_minutes?")
+}
+
+test "a lab with several mistakes reports the first, going through one cryostat at a time" {
+  // Each is a replacement in the example and its mistake, in the order that they're reported.
+  mistakes: List<(Text, Text, Text)> = [
+    (`"alder"`, `"north"`, "the name north is used twice"),
+    ("4.2", "78", "alder, stage base: 78 K is warmer"),
+    (`"rise_bar": 7`, `"rise_bar": 11`, "birch, stage precool: a vent of 11 bar"),
+    (`"compressor": "south"`, `"compressor": "west "`, "cedar: there's no compressor named west "),
+    (
+      `"cedar",`,
+      `"cedar", "boil_off": { "kelvin": 9, "rise_bar": 11, "minutes": 1 },`,
+      "cedar, boil_off: a vent of 11 bar",
+    ),
+    (`"kelvin": 50`, `"kelvin": 296`, "cedar, stage precool: 296 K is warmer"),
+  ]
+
+  first = each(0..mistakes.size)
+  var source = Text(example)
+  for (from, to, _) in mistakes[first..] { source = source.replace(from, to) }
+  expect mistake_in(source).starts_with(mistakes[first].2)
 }

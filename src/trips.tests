@@ -35,6 +35,13 @@ test "only a compressor that's running can trip" {
   expect mistake_in(["north@1m", "south@1m", "south@2m", "north@6m"]) == "nothing"
 }
 
+test "a malformed trip is reported first, and then the earliest trip's mistake" {
+  expect mistake_in(["west@1m", "north"]).starts_with("--trip north: expected")
+  expect mistake_in(["west@3m", "north@2m", "north@1m"]).contains("north is still stopped")
+  expect mistake_in(["north@3m", "north@2m", "west @1m"])
+    == "--trip: there's no compressor named west "
+}
+
 type EarlyMinute = Int where 0 <= it <= 15
 type Asked = List<(Bool, EarlyMinute)> where it.size <= 5
 
