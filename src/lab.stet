@@ -1,9 +1,8 @@
 // The technician's description of the lab, and the checks that it passes before anything runs.
 import json { Json }
-import unicode
+import ./names { Directory, Name, first_repeat, is_same_name }
 import ./units { Bar, Kelvin, Minutes, room_temperature, show_bar, show_kelvin }
 
-pub type Name = Text where is_name(it), "must be one line of text that isn't blank"
 pub type PositiveKelvin = Kelvin where it > 0, "must be above 0"
 pub type ColdKelvin = Kelvin where 0 < it < room_temperature, "must be above 0 and below 295"
 pub type StartKelvin = Kelvin where 0 < it <= room_temperature, "must be above 0 and at most 295"
@@ -64,9 +63,13 @@ pub fn read(source: [u8]) -> Lab {
   }
 
   var lab = json.decode_strict<Lab>(source) catch e { fail Mistake { message: "{e}" } }
-  lab.check_names()
-  lab.respell_compressors()
-  for cryostat in lab.cryostats { lab.check_cryostat(cryostat) }
+
+  // The log tells equipment apart only by name, so a cryostat can't share a compressor's either.
+  if first_repeat(lab.names()) is some(name) {
+    fail Mistake { message: "the name {name} is used twice" }
+  }
+
+  lab.check_cryostats()
   lab
 }
 
@@ -87,98 +90,73 @@ pub fn Lab.ranks(self) -> Map<Text, Int> {
 pub fn Lab.select(self, names: [Text]) -> List<Cryostat> {
   if names.is_empty() { return @cryostats }
 
-  spellings = Spellings.new(@cryostats.map(cryostat => cryostat.name))
+  directory = Directory.new(@cryostats.map(cryostat => cryostat.name))
   var selected = Set<Text>()
   for name in names {
-    declared = spellings.declared(name)
+    position = directory.find(name)
       else fail Mistake { message: "there's no cryostat named {name}" }
-    selected.add(declared)
+    selected.add(@cryostats[position].name)
   }
 
   @cryostats.filter(cryostat => selected.has(cryostat.name))
 }
 
-// Finds how a name was declared. Each reference goes through this as it's read, so the rest of the
-// program only meets declared spellings, and can compare them with `==`.
-pub type Spellings { by_appearance: Map<Text, Name> }
-
-fn Spellings.new(names: [Name]) -> Spellings {
-  Spellings { by_appearance: Map.of(names, name => (appearance(name), name)) }
+pub fn Lab.compressor_directory(self) -> Directory {
+  Directory.new(@compressors.map(compressor => compressor.name))
 }
 
-pub fn Spellings.declared(self, typed: Str) -> Name? { @by_appearance.get(appearance(typed)) }
+// Refuses the first cryostat that can't be cooled, and gives each `compressor` its declared
+// spelling.
+fn Lab.check_cryostats(edit self) {
+  claim succeeds == every cryostat in old @cryostats {
+    (any compressor in @compressors { is_same_name(compressor.name, cryostat.compressor) })
+      and is_workable(cryostat, @tank)
+  }
 
-pub fn Lab.compressor_spellings(self) -> Spellings {
-  Spellings.new(@compressors.map(compressor => compressor.name))
-}
-
-// A name that's no compressor's is left for `check_cryostat` to refuse.
-fn Lab.respell_compressors(edit self) {
   // Each cryostat gets the exact name of the compressor that its own looks like, and nothing else
   // changes.
+  claim if succeeds {
+    every cryostat in @cryostats { @can_cool(cryostat) }
+  }
+
   claim self == Lab { ..old self, cryostats: @cryostats }
     and @cryostats.size == (old @cryostats).size
   claim every at, cryostat in @cryostats {
     was = (old @cryostats)[at]
     cryostat == Cryostat { ..was, compressor: cryostat.compressor }
-      and appearance(cryostat.compressor) == appearance(was.compressor)
-      and if any compressor in @compressors {
-        appearance(compressor.name) == appearance(was.compressor)
-      } {
-        any compressor in @compressors { compressor.name == cryostat.compressor }
-      }
+      and is_same_name(cryostat.compressor, was.compressor)
   }
 
-  spellings = @compressor_spellings()
+  directory = @compressor_directory()
   for edit cryostat in @cryostats {
-    if spellings.declared(cryostat.compressor) is some(name) { cryostat.compressor = name }
+    position = directory.find(cryostat.compressor) else fail Mistake {
+      message: "{cryostat.name}: there's no compressor named {cryostat.compressor}",
+    }
+
+    cryostat.compressor = @compressors[position].name
+    check_stages_and_vents(cryostat, @tank)
   }
 }
 
-fn is_name(text: Str) -> Bool {
-  not appearance(text).is_empty()
-    and text.char_list().all(c => c >= ' ' and not c.is_unsafe_to_print())
-}
-
-// What a reader sees of a name: no invisible characters, one form of each accent, and single spaces
-// between its words.
-fn appearance(name: Str) -> Text {
-  var visible = ""
-  for c in name.chars {
-    if not unicode.is_default_ignorable(c) { visible.push_char(c) }
-  }
-
-  unicode.words(unicode.nfc(visible)).join(" ")
-}
-
-// The log tells equipment apart only by name, so a cryostat can't share a compressor's either.
-fn Lab.check_names(self) {
-  var seen = Set<Text>()
-  for name in @names().map(typed => appearance(typed)) {
-    if not seen.add(name) { fail Mistake { message: "the name {name} is used twice" } }
-  }
-}
-
-// It has a compressor, no stage is warmer than the last or the room, and each vent fits the empty
-// tank.
 spec fn Lab.can_cool(self, cryostat: Cryostat) -> Bool {
   (any compressor in @compressors { compressor.name == cryostat.compressor })
-    and (if cryostat.boil_off is some(boil_off) { boil_off.rise_bar <= @tank.limit_bar })
+    and is_workable(cryostat, @tank)
+}
+
+// No stage is warmer than the last or the room, and each vent fits the empty tank.
+spec fn is_workable(cryostat: Cryostat, tank: TankRating) -> Bool {
+  (if cryostat.boil_off is some(boil_off) { boil_off.rise_bar <= tank.limit_bar })
     and every at, stage in cryostat.stages {
       stage.kelvin <= (if at == 0 { 295 } else { cryostat.stages[at - 1].kelvin })
-        and if stage.vent is some(vent) { vent.rise_bar <= @tank.limit_bar }
+        and if stage.vent is some(vent) { vent.rise_bar <= tank.limit_bar }
     }
 }
 
-fn Lab.check_cryostat(self, cryostat: Cryostat) {
-  claim succeeds == @can_cool(cryostat)
-
-  if not @compressors.any(compressor => compressor.name == cryostat.compressor) {
-    fail Mistake { message: "{cryostat.name}: there's no compressor named {cryostat.compressor}" }
-  }
+fn check_stages_and_vents(cryostat: Cryostat, tank: TankRating) {
+  claim succeeds == is_workable(cryostat, tank)
 
   if cryostat.boil_off is some(boil_off) {
-    @check_vent("{cryostat.name}, boil_off", boil_off.vent())
+    check_vent("{cryostat.name}, boil_off", boil_off.vent(), tank)
   }
 
   var previous = room_temperature
@@ -191,17 +169,17 @@ fn Lab.check_cryostat(self, cryostat: Cryostat) {
       }
     }
 
-    if stage.vent is some(vent) { @check_vent(place, vent) }
+    if stage.vent is some(vent) { check_vent(place, vent, tank) }
     previous = stage.kelvin
   }
 }
 
 // A vent that can't fit would wait forever, and so would every vent behind it.
-fn Lab.check_vent(self, place: Str, vent: Vent) {
-  if vent.rise_bar > @tank.limit_bar {
+fn check_vent(place: Str, vent: Vent, tank: TankRating) {
+  if vent.rise_bar > tank.limit_bar {
     fail Mistake {
       message: "{place}: a vent of {show_bar(vent.rise_bar)} can never fit under the tank's "
-        + "limit of {show_bar(@tank.limit_bar)}",
+        + "limit of {show_bar(tank.limit_bar)}",
     }
   }
 }

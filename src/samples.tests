@@ -1,5 +1,6 @@
 // Labs for the tests: README.md's example, and small ones whose cooldowns take only a few minutes.
-import ./lab { Compressor, Cryostat, Lab, Name, PositiveKelvin, Stage, TankRating, Vent }
+import ./lab { Compressor, Cryostat, Lab, PositiveKelvin, Stage, TankRating, Vent }
+import ./names { Name }
 import ./plant { Trip }
 import ./units { Minutes }
 

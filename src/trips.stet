@@ -6,13 +6,14 @@ import ./units { Minutes, show_time }
 
 // Returns them in order of time, each with its compressor's declared spelling.
 pub fn read(arguments: [Text], lab: Lab) -> List<Trip> {
-  spellings = lab.compressor_spellings()
+  directory = lab.compressor_directory()
   var trips = arguments.map(argument => parse(argument)).sorted_by(trip => trip.minute)
   var latest = Map<Text, Minutes>()
   for edit trip in trips {
-    if spellings.declared(trip.compressor) is some(name) { trip.compressor = name }
-    compressor = lab.compressors.first_where(known => known.name == trip.compressor)
+    position = directory.find(trip.compressor)
       else fail Mistake { message: "--trip: there's no compressor named {trip.compressor}" }
+    compressor = lab.compressors[position]
+    trip.compressor = compressor.name
 
     // A stopped compressor can't trip, and in any minute a trip comes before a restart.
     if latest.get(trip.compressor) is some(earlier)
