@@ -1,6 +1,6 @@
 #!/usr/bin/env python3
 """Runs a large lab through the built program, $PROGRAM, and checks the rules and the summary
-against its log.
+against its log. Each check works out what it needs from the lab and the log alone.
 
 An argument sets the number of cryostats.
 """
@@ -9,18 +9,52 @@ import os
 import re
 import subprocess
 import sys
+from dataclasses import dataclass
 from decimal import Decimal
 from itertools import groupby
 
-CRYOSTATS = int(sys.argv[1]) if len(sys.argv) > 1 else 112  # 100 of them are started
 COMPRESSORS = 8
 LIMIT = 10
 TRIP_HOURS = [3, 40, 200]
 SET_POINTS = [200, 77, 20, 4, 1]
 
-cryostats = [
-    {
-        "name": f"cryostat{CRYOSTATS - i}",
+
+@dataclass
+class Line:
+    minute: int
+    subject: str
+    step: str
+
+    def __str__(self):
+        return f"{to_time(self.minute)}  {self.subject}  {self.step}"
+
+
+@dataclass
+class Run:
+    cryostats: list  # as they're in the lab's file
+    started: list  # the names of those that were started
+    trips: list
+    log: list
+    summary: list
+
+
+def to_minutes(time):
+    hours, minutes = time.removesuffix("m").split("h")
+    return int(hours) * 60 + int(minutes)
+
+
+def to_time(minutes):
+    return f"{minutes // 60}h{minutes % 60:02}m"
+
+
+def expect(holds, rule, where="the whole run"):
+    if not holds:
+        raise AssertionError(f"expected that {rule}, at: {where}")
+
+
+def describe_cryostat(i, count):
+    cryostat = {
+        "name": f"cryostat{count - i}",
         "compressor": f"compressor{i % COMPRESSORS}",
         "warm_kelvin_per_minute": (2 + i % 5) / 4,
         "stages": [
@@ -34,9 +68,6 @@ cryostats = [
             for j, kelvin in enumerate(SET_POINTS)
         ],
     }
-    for i in range(CRYOSTATS)
-]
-for i, cryostat in enumerate(cryostats):
     if i % 3 > 0:
         cryostat["resume_kelvin"] = [30, 100, 250, 294, 10][i % 5]
     if i % 7 > 2:
@@ -44,81 +75,115 @@ for i, cryostat in enumerate(cryostats):
         cryostat["boil_off"] = {"kelvin": kelvin, "rise_bar": 1 + i % LIMIT, "minutes": 1 + i % 6}
     if i % 4 > 1:
         cryostat["start_kelvin"] = [0.5, 4, 34.5, 77, 250, 295][i // 4 % 6]
-
-started = [cryostat["name"] for i, cryostat in enumerate(cryostats) if i % 9 != 6]
-
-compressors = [{"name": f"compressor{i}", "restart_minutes": i * 10} for i in range(COMPRESSORS)]
-tank = {"limit_bar": LIMIT, "start_bar": LIMIT, "recovery_bar_per_minute": 0.2}
-with open("large.json", "w") as file:
-    json.dump({"tank": tank, "compressors": compressors, "cryostats": cryostats}, file)
-
-trips = [f"--trip=compressor{i}@{hour + i}h" for i in range(COMPRESSORS) for hour in TRIP_HOURS]
-command = [os.environ["PROGRAM"], "large.json", *started, *trips]
-output = subprocess.check_output(command, text=True)
-log, summary = output.split("\n\n")
-
-venting = None
-restarts = 0
-warmed = {}  # for each stopped compressor, the cryostats that have had their command
-unconfirmed = {}  # for each cryostat, the set-point that it's cooling to
-last_step = {}
+    return cryostat
 
 
-def is_awaiting_restart(name):
-    return any(name in names for names in warmed.values())
+def run_lab(count):
+    cryostats = [describe_cryostat(i, count) for i in range(count)]
+    compressors = [{"name": f"compressor{i}", "restart_minutes": i * 10} for i in range(COMPRESSORS)]
+    tank = {"limit_bar": LIMIT, "start_bar": LIMIT, "recovery_bar_per_minute": 0.2}
+    with open("large.json", "w") as file:
+        json.dump({"tank": tank, "compressors": compressors, "cryostats": cryostats}, file)
+
+    started = [cryostat["name"] for i, cryostat in enumerate(cryostats) if i % 9 != 6]
+    trips = [f"--trip=compressor{i}@{hour + i}h" for i in range(COMPRESSORS) for hour in TRIP_HOURS]
+    command = [os.environ["PROGRAM"], "large.json", *started, *trips]
+    log, summary = subprocess.check_output(command, text=True).split("\n\n")
+    fields = (line.split(None, 2) for line in log.splitlines())
+    lines = [Line(to_minutes(time), subject, step) for time, subject, step in fields]
+    return Run(cryostats, started, trips, lines, summary.splitlines())
 
 
-for line in log.splitlines():
-    _, subject, step = line.split(None, 2)
-    last_step[subject] = step
-    if match := re.search(r"vent opens for (\S+) bar, tank at (\S+) bar", step):
-        assert venting is None, line
-        assert step.startswith("boil-off") or not is_awaiting_restart(subject), line
-        assert Decimal(match[1]) + Decimal(match[2]) <= LIMIT, line
-        venting = subject
-    elif match := re.search(r"vent closes, tank at (\S+) bar", step):
-        assert venting == subject and Decimal(match[1]) <= LIMIT, line
-        venting = None
-    elif step == "tripped":
-        warmed[subject] = []
-    elif match := re.match(r"warm-up command sent to (\S+)", step):
-        warmed[subject].append(match[1])
-        unconfirmed.pop(match[1], None)
-    elif step == "restarted":
-        fed = [cryostat["name"] for cryostat in cryostats if cryostat["compressor"] == subject]
-        assert warmed.pop(subject) == fed, line
-        restarts += 1
-    elif match := re.search(r"set-point (\S+) K", step):
-        assert subject not in unconfirmed and not is_awaiting_restart(subject), line
-        unconfirmed[subject] = Decimal(match[1])
-    elif match := re.search(r"sensor confirms (\S+) K", step):
-        assert Decimal(match[1]) <= unconfirmed.pop(subject), line
+def check_coverage(run):
+    """The other checks would pass on a log in which little happens."""
+    for words in [
+        "to finish its vent",
+        "its turn after",
+        "resuming at",
+        "starting from the first",
+        "boil-off: waiting",
+    ]:
+        expect(any(words in line.step for line in run.log), f"some line says '{words}'")
 
-assert restarts == len(trips)
-assert log.count("vent opens") >= len(started) * len(SET_POINTS)
-assert all(last_step[name] == "cold" for name in started)
-assert summary.count(" took ") == log.count("cooldown begins")
-
-# At the end of each minute, the cryostat that a wait names is doing what the wait says.
-doing = {}
-for time, lines in groupby((line.split(None, 2) for line in log.splitlines()), lambda line: line[0]):
-    doing.update((subject, step) for _, subject, step in lines)
-    for subject, step in doing.items():
-        if match := re.search(r"waiting for (\S+) to finish its vent", step):
-            assert "vent opens" in doing[match[1]], (time, subject, step)
-        elif match := re.search(r"waiting for its turn after (\S+)", step):
-            assert re.match(r"(stage\d|boil-off): waiting", doing[match[1]]), (time, subject, step)
-
-assert all(reason in log for reason in ["to finish its vent", "its turn after"])
+    vents = sum("vent opens" in line.step for line in run.log)
+    expect(vents >= len(run.started) * len(SET_POINTS), "there's a vent for every started stage")
+    left_out = {cryostat["name"] for cryostat in run.cryostats} - set(run.started)
+    expect(any(line.subject in left_out for line in run.log), "one that wasn't started boils off")
 
 
-def to_minutes(time):
-    hours, minutes = time.removesuffix("m").split("h")
-    return int(hours) * 60 + int(minutes)
+def check_tank(run):
+    venting = None
+    for line in run.log:
+        if match := re.search(r"vent opens for (\S+) bar, tank at (\S+) bar", line.step):
+            expect(venting is None, "no two cryostats vent at once", line)
+            expect(Decimal(match[1]) + Decimal(match[2]) <= LIMIT, "a vent fits in the tank", line)
+            venting = line.subject
+        elif match := re.search(r"vent closes, tank at (\S+) bar", line.step):
+            expect(venting == line.subject, "a cryostat closes only its own vent", line)
+            expect(Decimal(match[1]) <= LIMIT, "the tank is never over its limit", line)
+            venting = None
 
 
-def to_time(minutes):
-    return f"{minutes // 60}h{minutes % 60:02}m"
+def check_trips(run):
+    restarts = 0
+    warmed = {}  # for each stopped compressor, the cryostats that have had their command
+    for line in run.log:
+        is_stage_vent = "vent opens" in line.step and not line.step.startswith("boil-off")
+        if line.step == "tripped":
+            warmed[line.subject] = []
+        elif name := warmed_by(line):
+            expect(line.subject in warmed, "only a stopped compressor warms a cryostat", line)
+            warmed[line.subject].append(name)
+        elif line.step == "restarted":
+            fed = [one["name"] for one in run.cryostats if one["compressor"] == line.subject]
+            rule = "a trip warms all that it feeds, in the declared order, before the restart"
+            expect(warmed.pop(line.subject, None) == fed, rule, line)
+            restarts += 1
+        elif is_stage_vent or "set-point" in line.step:
+            is_stopped = any(line.subject in names for names in warmed.values())
+            expect(not is_stopped, "no stage goes on while its compressor is stopped", line)
+
+    expect(restarts == len(run.trips), "each trip has one restart")
+
+
+def warmed_by(line):
+    """The cryostat that the line sends a warm-up command to, if any."""
+    match = re.match(r"warm-up command sent to (\S+)", line.step)
+    return match[1] if match else None
+
+
+def check_set_points(run):
+    unconfirmed = {}  # for each cryostat, the set-point that it's cooling to
+    for line in run.log:
+        if name := warmed_by(line):
+            unconfirmed.pop(name, None)
+        elif match := re.search(r"set-point (\S+) K", line.step):
+            expect(line.subject not in unconfirmed, "the last set-point was confirmed first", line)
+            unconfirmed[line.subject] = Decimal(match[1])
+        elif match := re.search(r"sensor confirms (\S+) K", line.step):
+            expect(line.subject in unconfirmed, "a sensor confirms each set-point once", line)
+            set_point = unconfirmed.pop(line.subject)
+            expect(Decimal(match[1]) <= set_point, "a sensor only confirms what it reached", line)
+
+
+def check_all_end_cold(run):
+    last_step = {line.subject: line.step for line in run.log}
+    for name in run.started:
+        expect(last_step.get(name) == "cold", "every cooldown that's started ends cold", name)
+
+
+def check_wait_reasons(run):
+    """At the end of each minute, the cryostat that a wait names is doing what the wait says."""
+    doing = {}
+    for minute, lines in groupby(run.log, lambda line: line.minute):
+        doing.update((line.subject, line.step) for line in lines)
+        for subject, step in doing.items():
+            if match := re.search(r"waiting for (\S+) to finish its vent", step):
+                is_open = "vent opens" in doing[match[1]]
+                expect(is_open, "a vent that's waited for is open", Line(minute, subject, step))
+            elif match := re.search(r"waiting for its turn after (\S+)", step):
+                is_waiting = re.match(r"(stage\d|boil-off): waiting", doing[match[1]])
+                expect(is_waiting, "a turn is after one that's waiting", Line(minute, subject, step))
 
 
 class Followed:
@@ -143,79 +208,107 @@ class Followed:
     def warm_up(self):
         self.target, self.rate, self.running = 295, self.cryostat["warm_kelvin_per_minute"], None
 
-    def check(self, step):
-        if step.startswith("boil-off: vent opens"):
-            assert self.boil_offs_owed == 1
+    def check(self, line):
+        if line.step.startswith("boil-off: vent opens"):
+            expect(self.boil_offs_owed == 1, "a boil-off is only vented when it's owed", line)
             self.opened_at = self.minute
-        elif step.startswith("boil-off: vent closes"):
-            assert self.minute - self.opened_at == self.cryostat["boil_off"]["minutes"]
+        elif line.step.startswith("boil-off: vent closes"):
+            minutes = self.cryostat["boil_off"]["minutes"]
+            expect(self.minute - self.opened_at == minutes, "a boil-off is vented in full", line)
             self.boil_offs_owed -= 1
-        elif match := re.search(r"resuming at (\S+) K", step):
-            assert float(match[1]) == self.kelvin <= self.cryostat["resume_kelvin"]
-        elif match := re.search(r"sensor confirms (\S+) K", step):
-            assert float(match[1]) == self.kelvin
-        elif "set-point" in step or step == "cold":
-            assert self.boil_offs_owed == 0
-            self.finished += [self.running] if self.running else []
-            left = [stage for stage in self.cryostat["stages"] if stage not in self.finished]
-            if step == "cold":
-                assert not left
-                self.running, self.target = None, self.kelvin
-            else:
-                self.running = left[0]
-                self.target = min(left[0]["kelvin"], self.kelvin)
-                self.rate = left[0]["kelvin_per_minute"]
-                assert step == f"{left[0]['name']}: set-point {left[0]['kelvin']} K"
+        elif match := re.search(r"resuming at (\S+) K", line.step):
+            self.check_reading(match[1], line)
+            warmest = self.cryostat["resume_kelvin"]
+            expect(self.kelvin <= warmest, "it only resumes at its resume_kelvin or colder", line)
+        elif match := re.search(r"sensor confirms (\S+) K", line.step):
+            self.check_reading(match[1], line)
+        elif "set-point" in line.step or line.step == "cold":
+            expect(self.boil_offs_owed == 0, "a boil-off is vented before cooling goes on", line)
+            self.check_next_stage(line)
+
+    def check_reading(self, reading, line):
+        expect(float(reading) == self.kelvin, f"its commands leave it at {self.kelvin} K", line)
+
+    def check_next_stage(self, line):
+        self.finished += [self.running] if self.running else []
+        left = [stage for stage in self.cryostat["stages"] if stage not in self.finished]
+        if line.step == "cold":
+            expect(not left, "it's only cold once every stage is finished", line)
+            self.running, self.target = None, self.kelvin
+        else:
+            expect(left, "no finished stage is run again", line)
+            self.running = left[0]
+            self.target = min(left[0]["kelvin"], self.kelvin)
+            self.rate = left[0]["kelvin_per_minute"]
+            wanted = f"{left[0]['name']}: set-point {left[0]['kelvin']} K"
+            expect(line.step == wanted, f"the first unfinished stage is next ({wanted})", line)
 
 
-followed = {cryostat["name"]: Followed(cryostat) for cryostat in cryostats}
-for line in log.splitlines():
-    time, subject, step = line.split(None, 2)
-    if match := re.match(r"warm-up command sent to (\S+)", step):
-        followed[match[1]].advance(to_minutes(time))
-        followed[match[1]].warm_up()
-    elif subject in followed:
-        followed[subject].advance(to_minutes(time))
-        try:
-            followed[subject].check(step)
-        except AssertionError as failure:
-            raise AssertionError(line) from failure
+def check_stages_and_boil_offs(run):
+    followed = {cryostat["name"]: Followed(cryostat) for cryostat in run.cryostats}
+    for line in run.log:
+        if name := warmed_by(line):
+            followed[name].advance(line.minute)
+            followed[name].warm_up()
+        elif line.subject in followed:
+            followed[line.subject].advance(line.minute)
+            followed[line.subject].check(line)
 
-assert all(step in log for step in ["resuming at", "starting from the first", "boil-off: waiting"])
+    # Every compressor trips, so each cryostat that wasn't started ends up warm, and owing nothing.
+    for name in followed.keys() - run.started:
+        left_out = followed[name]
+        left_out.advance(left_out.minute + 10_000)
+        expect(left_out.target == 295, "one that wasn't started warms to 295 K", name)
+        expect(left_out.boil_offs_owed == 0, "one that wasn't started vents its boil-off", name)
 
-# Every compressor trips, so each cryostat that wasn't started ends up warm, and owing nothing.
-left_out = followed.keys() - started
-for name in left_out:
-    followed[name].advance(followed[name].minute + 10_000)
-    assert followed[name].boil_offs_owed == 0 and followed[name].target == 295, name
 
-assert any(name in last_step for name in left_out)
+def check_summary(run):
+    cooldowns = []  # each one's lines, in the order that they began
+    latest = {}
+    for line in run.log:
+        if line.step == "cooldown begins":
+            latest[line.subject] = []
+            cooldowns.append(latest[line.subject])
+        if line.subject in latest:
+            latest[line.subject].append(line)
 
-cooldowns = []  # each one's cryostat and its steps, in the order that they began
-under_way = {}
-for line in log.splitlines():
-    time, subject, step = line.split(None, 2)
-    if step == "cooldown begins":
-        under_way[subject] = []
-        cooldowns.append((subject, under_way[subject]))
-    if subject in under_way:
-        under_way[subject].append((to_minutes(time), step))
+    headings = sum(" took " in printed for printed in run.summary)
+    expect(headings == len(cooldowns), "the summary has each cooldown in the log")
+    expected = [wanted for lines in cooldowns for wanted in summarize(lines)]
+    for printed, wanted in zip(run.summary, expected):
+        expect(printed == wanted, f"the summary agrees with the log ({wanted})", printed)
 
-expected = []
-for name, steps in cooldowns:
-    start, end = steps[0][0], steps[-1][0]
+    expect(len(run.summary) == len(expected), "the summary has each wait in the log, and no other")
+
+
+def summarize(lines):
+    """What the summary should say of one cooldown."""
+    name, start, end = lines[0].subject, lines[0].minute, lines[-1].minute
     waits = [
-        (match[1], began, ended - began, match[2])
-        for (began, step), (ended, _) in zip(steps, steps[1:])
-        if (match := re.fullmatch(r"(\S+): waiting for (.*)", step))
+        (match[1], line.minute, following.minute - line.minute, match[2])
+        for line, following in zip(lines, lines[1:])
+        if (match := re.fullmatch(r"(\S+): waiting for (.*)", line.step))
     ]
     waited = sum(length for _, _, length, _ in waits)
     waiting = f"waited for {to_time(waited)} of that" if waits else "never waited"
-    expected.append(
-        f"{name} took {to_time(end - start)}, from {to_time(start)} to {to_time(end)}, and {waiting}"
-    )
-    for stage, began, length, reason in waits:
-        expected.append(f"  {stage}: {to_time(length)} from {to_time(began)}, for {reason}")
+    times = f"{to_time(end - start)}, from {to_time(start)} to {to_time(end)}"
+    return [f"{name} took {times}, and {waiting}"] + [
+        f"  {label}: {to_time(length)} from {to_time(began)}, for {reason}"
+        for label, began, length, reason in waits
+    ]
 
-for printed, wanted in zip(summary.splitlines(), expected, strict=True):
-    assert printed == wanted, (printed, wanted)
+
+def main():
+    run = run_lab(int(sys.argv[1]) if len(sys.argv) > 1 else 112)  # 100 of the 112 are started
+    check_tank(run)
+    check_trips(run)
+    check_set_points(run)
+    check_all_end_cold(run)
+    check_wait_reasons(run)
+    check_stages_and_boil_offs(run)
+    check_summary(run)
+    check_coverage(run)
+
+
+if __name__ == "__main__":
+    main()
