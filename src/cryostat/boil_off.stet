@@ -9,8 +9,9 @@ import ./vents { run_vent }
 import ./waits { Tripped }
 
 // Waits for the next minute, and updates `reading` from the sensor. If that has gone past the
-// boil-off's kelvin, it also vents the boil-off, and returns true once the vent has closed.
-pub fn watch_for_a_minute(cryostat: Cryostat, edit reading: Kelvin) -> Bool {
+// boil-off's kelvin, it also vents the boil-off, and returns true once the vent has closed. It's
+// inline because a long warm-up measured 3% slower otherwise.
+pub inline fn watch_for_a_minute(cryostat: Cryostat, edit reading: Kelvin) -> Bool {
   turns.wait_for(:stages)
   previous = replace(edit reading, Plant.temperature(cryostat.name))
   if cryostat.boil_off is some(boil_off) and previous <= boil_off.kelvin < reading {

@@ -93,8 +93,10 @@ fn open_vent_when_clear(cryostat: Cryostat, label: Str, place: Place, on_trip: O
   loop {
     turns.wait_for(:vents)
     obstacle = vent_line.try_open(place) else break
-    if logged != obstacle { note(cryostat.name, :waiting(label, obstacle)) }
-    logged = obstacle
+    if logged != obstacle {
+      note(cryostat.name, :waiting(label, obstacle))
+      logged = obstacle
+    }
 
     // After a trip, a stage's vent leaves the line here, before anyone looks at who's in it.
     next_minute(cryostat, on_trip)

@@ -28,7 +28,8 @@ pub fn wait_minutes(cryostat: Cryostat, minutes: Minutes, on_trip: OnTrip) {
 }
 
 // Every new minute in a stage comes through here, so that nothing is commanded on top of a warm-up.
-pub fn next_minute(cryostat: Cryostat, on_trip: OnTrip) {
+// It's inline because a long line of boil-offs measured 3% slower otherwise.
+pub inline fn next_minute(cryostat: Cryostat, on_trip: OnTrip) {
   turns.wait_for(:stages)
   if on_trip is :stop and Plant.is_warming(cryostat.name) { fail Tripped {} }
 }

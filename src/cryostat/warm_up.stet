@@ -54,8 +54,11 @@ pub fn finish_warm_up(cryostat: Cryostat, finished: Size) -> Size {
       Plant.temperature(cryostat.name) returned reading
     }
 
-    if logged != obstacle { note(cryostat.name, :waiting("warm-up", obstacle)) }
-    logged = obstacle
+    if logged != obstacle {
+      note(cryostat.name, :waiting("warm-up", obstacle))
+      logged = obstacle
+    }
+
     has_boiled_off = watch_for_a_minute(cryostat, edit reading)
     if has_boiled_off {
       // It has gone on warming, and any further wait is a new one.
