@@ -107,6 +107,15 @@ test "if the example's alder starts at 80 K, nobody waits" with scenarios {
 const recovery: Str = embed "../examples/recovery.json"
 const readme: Str = embed "../README.md"
 
+test "README.md shows the first example's lab, and all that it prints" with scenarios {
+  shown = readme.replace("\n    ", "\n")
+  expect shown.contains(example)
+  with_lab(example, () => {
+    printed = run_command("lab.json").stdout
+    expect printed.contains("cedar took") and shown.contains("\n\n{printed}\n")
+  })
+}
+
 test "README.md shows the example of a recovery, and what it prints" with scenarios {
   shown = readme.replace("\n    ", "\n")
   expect shown.contains(recovery)
